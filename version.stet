@@ -1,0 +1,71 @@
+// What counts as a version, and which of two is the newer.
+
+// From the earliest stage of a release to the latest.
+const pre_release_words: List<Text> = [
+  "dev", "snapshot", "ea", "a", "alpha", "b", "beta", "pre", "preview", "rc",
+]
+
+// Versions are ordered by these fields, from first to last. A name such as "nightly" comes after
+// every numbered version, and the spelling settles a tie, such as that of 3.9 and 3.09.
+pub type OrderKey { is_name: Bool, parts: List<Part>, spelling: Text }
+OrderKey is Ordered
+
+// A run of digits or of letters. A number's weight is its count of digits, so that numbers of any
+// size are compared by value. A pre-release word's weight is its stage.
+type Part { rank: Int, weight: Int = 0, text: Text = "" }
+Part is Ordered
+
+// The cases are in the order that gives 3.13rc1 < 3.13 < 3.13t < 3.13.1.
+type Rank = pre_release | end | word | number
+
+// Anything else on a line, such as a range, a quote or a second version, would end up in the matrix
+// as a version that doesn't exist.
+pub fn is_version(text: Str) -> Bool {
+  not text.is_empty()
+    and is_alphanumeric(text[0])
+    and is_alphanumeric(text[text.size - 1])
+    and text.bytes.all(byte => is_alphanumeric(byte) or byte is '.' | '-' | '_' | '+')
+}
+
+fn is_alphanumeric(byte: u8) -> Bool { byte.is_digit() or byte.is_letter() }
+
+// The newer of two versions has the greater key.
+pub fn order_key(version: Str) -> OrderKey {
+  lowercase = version.lower_ascii()
+  bare = without_leading_v(lowercase)
+  runs = bare.bytes.chunks_by(byte => (byte.is_digit(), byte.is_letter()))
+
+  var parts = List<Part>()
+  for at, run in runs {
+    if starts_with_digit(run) {
+      parts.push(number_part(run.utf8_lossy()))
+    } else if run.all(byte => byte.is_letter()) {
+      is_numbered = runs.get(at + 1) is some(next) and starts_with_digit(next)
+      parts.push(word_part(run.utf8_lossy(), is_numbered))
+    }
+  }
+
+  parts.push(Part { rank: Int(Rank.end) })
+  OrderKey { is_name: not starts_with_digit(bare), parts, spelling: version }
+}
+
+fn without_leading_v(version: Str) -> Str {
+  if version.strip_prefix("v") is some(rest) and starts_with_digit(rest) { rest } else { version }
+}
+
+fn starts_with_digit(text: [u8]) -> Bool { text.first() is some(byte) and byte.is_digit() }
+
+fn number_part(digits: Str) -> Part {
+  significant = digits[digits.skip(0, "0")..]
+  Part { rank: Int(Rank.number), weight: significant.size, text: significant }
+}
+
+// A lone letter only marks a pre-release if a number follows it. Python's 3.14.0a1 comes before
+// 3.14.0, but OpenSSL's 1.1.1a comes after 1.1.1.
+fn word_part(word: Str, is_numbered: Bool) -> Part {
+  if pre_release_words.find(word) is some(stage) and (word.size > 1 or is_numbered) {
+    Part { rank: Int(Rank.pre_release), weight: stage }
+  } else {
+    Part { rank: Int(Rank.word), text: word }
+  }
+}

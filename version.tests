@@ -1,0 +1,57 @@
+test is_version {
+  "3"             => true
+  "3.14.0-rc.1"   => true
+  "v20"           => true
+  "1.8.0_392+b08" => true
+  "nightly"       => true
+  ""              => false
+  "3.9,"          => false
+  "3.9 3.10"      => false
+  ">=3.9"         => false
+  "3.9+"          => false
+  ".9"            => false
+  "3.\u{ff19}.1"  => false
+}
+
+fn expect_ascending(versions: Str) {
+  keys = versions.words().map(version => order_key(version))
+  for newer in 0..keys.size {
+    for older in 0..newer { expect keys[older] < keys[newer] }
+  }
+}
+
+test "numbers are compared by value, however long they are" {
+  expect_ascending("0 0.1 2.7 3 3.0 3.9 3.9.2 3.9.18 3.10 010 11 2019")
+  expect_ascending("1.9 1.99999999999999999999 1.100000000000000000000")
+}
+
+test "a pre-release comes before its release" {
+  expect_ascending("3.13.9 3.14.0.dev1 3.14.0a2 3.14.0a10 3.14.0b1 3.14.0rc1 3.14.0 3.14.1")
+  expect_ascending("2.0-SNAPSHOT 2.0-alpha 2.0-beta.2 2.0-beta.11 2.0-preview.1 2.0-RC1 2.0")
+  expect_ascending("24 25-ea 25")
+}
+
+test "any other suffix comes after its release, and before the next" {
+  expect_ascending("3.13 3.13t 3.13.1 3.14")
+  expect_ascending("1.1.1 1.1.1a 1.1.1b 1.1.1w 3.0")
+  expect_ascending("8 8u92 8u392 11")
+  expect_ascending("2008 2008R2 2012")
+}
+
+test "a leading v is ignored" { expect_ascending("v8 9 V10 18 v20") }
+
+test "names come after numbered versions" {
+  expect_ascending("3.13 9999 beta nightly pypy3.9 pypy3.10 stable vnext")
+}
+
+test "dotted numbers are in the order of their lists" (a: List<u16>, b: List<u16>) {
+  if a.is_empty() or b.is_empty() { return }
+  expect (order_key(dotted(a)) < order_key(dotted(b))) == (a < b)
+}
+
+fn dotted(numbers: [u16]) -> Text { numbers.map(number => "{number}").join(".") }
+
+test "different spellings never tie" (a: Text, b: Text) {
+  expect (order_key(a) == order_key(b)) == (a == b)
+  expect_ascending("3-9 3.09 3.9 v3.9")
+}
