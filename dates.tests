@@ -1,0 +1,54 @@
+const header = "axis,version,end_of_life\n"
+
+fn problem_in(text: Str) -> Problem {
+  _ = parse(text) catch problem { return problem }
+  panic("the table was accepted")
+}
+
+test "a date belongs to one spelling of one version of one axis" {
+  table = parse("{header}node,18,2025-04-30\npostgres,18,2030-11-14\npython,3.10,2026-10-31\n")
+  expect table.end_of_life("node", "18") == time.Date.of(2025, 4, 30)
+  expect table.end_of_life("postgres", "18") == time.Date.of(2030, 11, 14)
+  expect table.end_of_life("python", each("18", "3.1", "3.10.4", "3")) is none
+}
+
+test "a table may have no rows" { expect parse(header).end_of_life("node", "18") is none }
+
+test "a table that was saved by a spreadsheet or lined up by hand is read" {
+  text =
+    "\u{feff}note, end_of_life ,version,axis\r\n\r\n,,,\r\n\"LTS, old\", 2025-04-30 ,18 , node\r\n"
+  expect parse(text).end_of_life("node", "18") == time.Date.of(2025, 4, 30)
+}
+
+test "a header that lacks a column is reported" {
+  expect problem_in("") == problem_at(1, :missing_column("axis"))
+  expect problem_in("node,18,2025-04-30\n") == problem_at(1, :missing_column("axis"))
+  expect problem_in("\n\naxis,version,eol\n") == problem_at(3, :missing_column("end_of_life"))
+  expect problem_in("\naxis,version, version,end_of_life\n")
+    == problem_at(2, :invalid_csv(:duplicate_column))
+}
+
+test "a date that doesn't exist or could be misread is reported" {
+  date = each("2025-02-29", "2025-13-01", "2025-4-30", "04/05/2025", "2025-04", "TBD", "")
+  expect problem_in("{header}\nnode,18,{date}\n") == problem_at(3, :invalid_date(date))
+}
+
+test "a row that's malformed in another way is reported" {
+  expect problem_in("{header},18,2025-04-30") == problem_at(2, :invalid_axis_name(""))
+  expect problem_in("{header}node,<18,2025-04-30") == problem_at(2, :invalid_version("<18"))
+  expect problem_in("{header}node,18") == problem_at(2, :invalid_csv(:wrong_cell_count))
+  expect problem_in("{header}\"node,18,2025-04-30\n\n")
+    == problem_at(2, :invalid_csv(:unclosed_quote))
+}
+
+test "a line break inside a cell counts as a line" {
+  text = "axis,version,end_of_life,note\nnode,18,2025-04-30,\"a\nb\"\nnode,20,soon,\n"
+  expect "{problem_in(text)}"
+    == `"end-of-life.csv", line 4: expected a date such as 2027-10-31, but found soon`
+}
+
+test "a version may have two rows only if they agree" {
+  row = "node,18,2025-04-30\n"
+  expect parse("{header}{row}{row}").end_of_life("node", "18") == time.Date.of(2025, 4, 30)
+  expect problem_in("{header}{row}{row}node,18,2026-04-30") == problem_at(4, :conflicting_date(2))
+}
