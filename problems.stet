@@ -1,14 +1,20 @@
 // Why no matrix could be built.
 
 import csv
+import system
 
-// The path is relative to the folder that the caller passed, and lines count from 1.
+// The path is relative to the folder that the caller passed, and lines count from 1. There's no
+// line if the file couldn't be read at all.
 pub data Problem { path: Text, line: Int?, reason: Reason }
 
 pub type Reason =
+  | missing
+  | unreadable(system.FsError)
+  | not_utf8
   | invalid_axis_name(text: Text)
   | invalid_version(text: Text)
   | repeated_version(version: Text, first_line: Int)
+  | no_versions
   | invalid_csv(csv.ErrorKind)
   | missing_column(name: Text)
   | invalid_date(text: Text)
@@ -26,9 +32,13 @@ Problem is Shown {
 Reason is Shown {
   fn text(self) -> LogLine {
     match self {
+      :missing => "the file is missing"
+      :unreadable(cause) => "the file can't be read: {cause}"
+      :not_utf8 => "the text isn't UTF-8"
       :invalid_axis_name(text) => "expected an axis name, but found {text}"
       :invalid_version(text) => "expected a version, but found {text}"
       :repeated_version(version, first_line) => "version {version} is already on line {first_line}"
+      :no_versions => "the axis is required, but its file lists no versions"
       :invalid_csv(kind) => "invalid CSV: {kind.message()}"
       :missing_column(name) => "the header has no column named {name}"
       :invalid_date(text) => "expected a date such as 2027-10-31, but found {text}"

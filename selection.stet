@@ -32,6 +32,18 @@ Warning is Shown {
   }
 }
 
+// Returns a line for each version that was dropped or is undated, and then the warning, if any.
+pub fn Axis.report(self) -> List<LogLine> uses nothing {
+  var lines = List<LogLine>()
+  for dropped in @dropped { lines.push("{dropped}") }
+  for version in @undated {
+    lines.push("kept {@name} {version}: it has no end-of-life date")
+  }
+
+  if @warning is some(warning) { lines.push("warning: {warning}") }
+  lines
+}
+
 pub fn select(
   name: Str,
   listed: [Text],
