@@ -1,26 +1,4 @@
-import sim
-import system { FakeDisk }
-
-fn sample_disk() -> FakeDisk {
-  var disk = FakeDisk.new()
-  disk.write_file("python.txt", "3.10\n3.9\n3.15\n3.12\n")
-  disk.write_file("mysql.txt", "8.0\n5.7\n")
-  disk.write_file(
-    "end-of-life.csv",
-    """
-      axis,version,end_of_life
-      python,3.9,2025-10-31
-      python,3.10,2026-10-31
-      python,3.12,2028-10-31
-      python,3.13,2029-10-31
-      mysql,5.7,2023-10-31
-      mysql,8.0,2026-04-30
-      """,
-  )
-  disk
-}
-
-with Fs, Disk, FileInfo, FileControl = sample_disk()
+with Fs, Disk, FileInfo, FileControl = sample_disk(".")
 
 const today = time.Date { year: 2027, month: 1, day: 7 }
 
