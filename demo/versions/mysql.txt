@@ -1,0 +1,2 @@
+5.7
+8.0

@@ -1,0 +1,3 @@
+13
+15
+17

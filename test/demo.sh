@@ -1,0 +1,48 @@
+#!/bin/sh
+# Runs the built demo on real files: its samples, some that are broken, and some very large ones.
+set -e
+
+work=$(mktemp -d)
+trap 'rm -rf "$work"' EXIT
+stet build demo/main.stet -o "$work/matrix"
+cp -r demo/versions "$work/versions"
+cd "$work"
+
+./matrix versions 2027-01-07 python postgres mysql > out 2>&1
+diff - out <<'END'
+dropped python 3.9: it reached its end of life on 2025-10-31
+dropped python 3.10: it reached its end of life on 2026-10-31
+kept python 3.15: it has no end-of-life date
+dropped postgres 13: it reached its end of life on 2025-11-13
+dropped mysql 5.7: it reached its end of life on 2023-10-31
+warning: kept mysql 8.0 so that the axis isn't empty, but it reached its end of life on 2026-04-30
+{"python":["3.12","3.13","3.15"],"postgres":["15","17"],"mysql":["8.0"]}
+END
+
+./matrix versions 2027-01-07 postgres --optional mysql > out 2> log
+test "$(cat out)" = '{"postgres":["15","17"],"mysql":[]}'
+
+expect_problem() {
+  status=0
+  ./matrix versions 2027-01-07 "$1" > out 2> log || status=$?
+  test "$status" = 1
+  test ! -s out
+  test "$(tail -n 1 log)" = "$2"
+}
+
+expect_problem ruby 'in versions: "ruby.txt": the file is missing'
+
+printf '3.3\n3.4,\n' > versions/ruby.txt
+expect_problem ruby 'in versions: "ruby.txt", line 2: expected a version, but found "3.4,"'
+
+# A link can't bring in a file from outside the folder. The runtime logs a line of its own first.
+echo 1.0 > outside.txt
+ln -s ../outside.txt versions/linked.txt
+expect_problem linked "in versions: \"linked.txt\": the file can't be read: access is denied"
+
+# There's no limit on a file's size. These have 200,000 versions, and the even ones have ended.
+seq 200000 -1 1 | sed 's/^/1./' > versions/large.txt
+seq 2 2 200000 | sed 's/.*/large,1.&,2020-01-01/' >> versions/end-of-life.csv
+./matrix versions 2027-01-07 large > out 2> log
+echo "{\"large\":[$(seq 1 2 200000 | sed 's/.*/"1.&"/' | paste -s -d , -)]}" | cmp - out
+test "$(grep -c '^dropped' log)" = 100000
