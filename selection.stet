@@ -2,7 +2,7 @@
 
 import time
 import ./dates { Table }
-import ./version { order_key }
+import ./version { in_version_order, is_ascending, order_key }
 
 // Each list runs from the oldest version to the newest. The undated ones are in `versions` too, and
 // so is the one that the warning is about.
@@ -51,10 +51,31 @@ pub fn select(
   table: Table,
   run_date: time.Date,
 ) -> Axis {
-  oldest_first = listed.sorted_by(order_key)
+  claim result.name == name
+  claim is_drawn_from(result, listed)
+  claim keeps_supported(result, listed, table, run_date)
+  claim explains_drops(result, listed, table, run_date)
+  claim limits_ended(result, listed, is_required, table, run_date)
+  claim is_ascending(result.versions)
+  claim if is_required and not listed.is_empty() { not result.versions.is_empty() }
+
+  oldest_first = in_version_order(listed)
 
   var axis = Axis { name }
   for at, version in oldest_first {
+    invariant axis.warning is none or at == oldest_first.size
+    invariant if axis.warning is none {
+      axis.versions == oldest_first[..at].filter(
+        earlier => not has_ended(table.end_of_life(name, earlier), run_date)
+      )
+    }
+
+    invariant if axis.warning is some(warning) {
+      axis.versions == [warning.version]
+        and oldest_first.last() == warning.version
+        and oldest_first.all(earlier => has_ended(table.end_of_life(name, earlier), run_date))
+    }
+
     is_last_chance = is_required and axis.versions.is_empty() and at == oldest_first.size - 1
     match table.end_of_life(name, version) {
       none => {
@@ -75,3 +96,64 @@ pub fn select(
 
 // A version is no longer supported on the day of its end of life.
 fn is_supported(end_of_life: time.Date, run_date: time.Date) -> Bool { run_date < end_of_life }
+
+// The rules, for claims. In each, `listed` is what the axis's version file has.
+
+// The end of life is on or before the run date. This is spelled out so that it shares nothing with
+// is_supported.
+pub spec fn has_ended(end_of_life: time.Date?, run_date: time.Date) -> Bool {
+  end_of_life is some(end)
+    and (end.year, end.month, end.day) <= (run_date.year, run_date.month, run_date.day)
+}
+
+// No version is made up, and none is counted twice.
+pub spec fn is_drawn_from(axis: Axis, listed: [Text]) -> Bool {
+  (every version in axis.versions { listed.has(version) })
+    and axis.versions.size + axis.dropped.size == listed.size
+}
+
+// Every version that hasn't ended is kept, and just those without a date are listed as undated.
+pub spec fn keeps_supported(axis: Axis, listed: [Text], table: Table, run_date: time.Date) -> Bool {
+  (every version in listed {
+    has_ended(table.end_of_life(axis.name, version), run_date) or axis.versions.has(version)
+  })
+    and axis.undated
+      == axis.versions.filter(version => table.end_of_life(axis.name, version) is none)
+}
+
+// Every version that's left out has an explanation, and every explanation is true.
+pub spec fn explains_drops(axis: Axis, listed: [Text], table: Table, run_date: time.Date) -> Bool {
+  (every version in listed {
+    axis.versions.has(version) or any dropped in axis.dropped { dropped.version == version }
+  })
+    and every dropped in axis.dropped {
+      dropped.axis == axis.name
+        and listed.has(dropped.version)
+        and table.end_of_life(axis.name, dropped.version) == dropped.end_of_life
+        and has_ended(dropped.end_of_life, run_date)
+    }
+}
+
+// Without a warning, no version that has ended is kept. With one, the axis is required, all of its
+// versions have ended, and only the newest is kept.
+pub spec fn limits_ended(
+  axis: Axis,
+  listed: [Text],
+  is_required: Bool,
+  table: Table,
+  run_date: time.Date,
+) -> Bool {
+  match axis.warning {
+    none => every version in axis.versions {
+      not has_ended(table.end_of_life(axis.name, version), run_date)
+    }
+    some(warning) => is_required
+      and axis.versions == [warning.version]
+      and warning.axis == axis.name
+      and table.end_of_life(axis.name, warning.version) == warning.end_of_life
+      and every version in listed {
+        has_ended(table.end_of_life(axis.name, version), run_date)
+          and order_key(version) <= order_key(warning.version)
+      }
+  }
+}

@@ -29,6 +29,19 @@ pub fn is_version(text: Str) -> Bool {
 
 fn is_alphanumeric(byte: u8) -> Bool { byte.is_digit() or byte.is_letter() }
 
+pub fn in_version_order(versions: [Text]) -> List<Text> {
+  claim is_permutation(result, versions)
+  claim is_ascending(result)
+
+  versions.sorted_by(version => order_key(version))
+}
+
+pub spec fn is_ascending(versions: [Text]) -> Bool {
+  every later in 0..versions.size {
+    every earlier in 0..later { order_key(versions[earlier]) <= order_key(versions[later]) }
+  }
+}
+
 // The newer of two versions has the greater key.
 pub fn order_key(version: Str) -> OrderKey {
   lowercase = version.lower_ascii()
