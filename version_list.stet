@@ -5,8 +5,22 @@ import ./version { is_version }
 
 // Returns the versions in the order that the file has them.
 pub fn parse(path: Str, text: Str) -> List<Text> fails Problem {
+  claim if succeeds { result == versions_in(text) }
+  claim if succeeds { has_no_repeats(result) }
+  claim if succeeds { result.all(version => is_version(version)) }
+
+  // A list is only refused for a line that's at fault, and that's the line that's reported.
+  claim if fails problem {
+    problem.path == path and problem.line is some(line) and is_bad_line(text.lines(), line - 1)
+  }
+
   var versions = List<Text>(), first_lines = Map<Str, Int>()
   for at, line in text.lines() {
+    invariant has_no_repeats(versions) and every kept in versions { first_lines.has(kept) }
+    invariant every seen, line_number in first_lines {
+      1 <= line_number <= at and entry_of(text.lines()[line_number - 1]) == seen
+    }
+
     entry = entry_on(line)
     if entry.is_empty() { continue }
     if not is_version(entry) {
@@ -26,3 +40,23 @@ pub fn parse(path: Str, text: Str) -> List<Text> fails Problem {
 }
 
 fn entry_on(line: Str) -> Str { line.cut('#').0.trim() }
+
+// The format, for claims.
+spec fn entry_of(line: Str) -> Str { line.cut('#').0.trim() }
+
+pub spec fn versions_in(text: Str) -> [Str] {
+  text.lines().map(line => entry_of(line)).filter(entry => not entry.is_empty())
+}
+
+pub spec fn has_no_repeats(versions: [Text]) -> Bool {
+  every later in 0..versions.size {
+    every earlier in 0..later { versions[earlier] != versions[later] }
+  }
+}
+
+spec fn is_bad_line(lines: [Str], at: Int) -> Bool {
+  0 <= at < lines.size
+    and not entry_of(lines[at]).is_empty()
+    and (not is_version(entry_of(lines[at]))
+      or any earlier in 0..at { entry_of(lines[earlier]) == entry_of(lines[at]) })
+}
