@@ -11,6 +11,9 @@
 
 pub module
 
+must be proved
+must only panic explicitly
+
 import grants
 import time
 import ./dates { Table }
@@ -34,20 +37,58 @@ pub fn build(
   required: [Text],
   optional: [Text] = [],
 ) -> List<Axis> fails Problem uses files.read {
-  table = dates.parse(read_text(folder, table_path))
+  // It reads only the table and the lists that were asked for.
+  claim before grants.Readable.read(_, path, _) {
+    path == "end-of-life.csv" or any name in required + optional { path == "{name}.txt" }
+  }
+
+  // The axes are the ones that were asked for, and no required one is empty.
+  claim if succeeds {
+    (every name in required + optional {
+      any axis in result { axis.name == name }
+    })
+      and every axis in result {
+        if required.has(axis.name) { not axis.versions.is_empty() } else { optional.has(axis.name) }
+      }
+  }
+
+  // Each axis follows the rules, for its own file and for the table that was read.
+  claim if succeeds {
+    any read_table returned table_read {
+      every axis in result {
+        matches_file(axis, required.has(axis.name), table_read, run_date)
+      }
+    }
+  }
+
+  table = read_table(folder)
 
   var built = List<Axis>()
   for name in required + optional {
+    invariant every axis in built { matches_file(axis, required.has(axis.name), table, run_date) }
+
     if built.any(axis => axis.name == name) { continue }
-    is_required = required.has(name)
-    listed = read_versions(folder, name, is_required)
-    built.push(selection.select(name, listed, is_required, table, run_date))
+    built.push(read_axis(folder, name, required.has(name), table, run_date))
   }
 
   built
 }
 
-fn read_versions(folder: grants.Readable, name: Str, is_required: Bool) -> List<Text> {
+fn read_table(folder: grants.Readable) -> Table { dates.parse(read_text(folder, table_path)) }
+
+fn read_axis(
+  folder: grants.Readable,
+  name: Str,
+  is_required: Bool,
+  table: Table,
+  run_date: time.Date,
+) -> Axis {
+  claim if succeeds {
+    result.name == name and matches_file(result, is_required, table, run_date)
+  }
+
+  claim if succeeds and is_required { not result.versions.is_empty() }
+
   path = list_path(name)
   if not is_axis_name(name) {
     fail Problem { path, line: none, reason: :invalid_axis_name(name) }
@@ -55,10 +96,16 @@ fn read_versions(folder: grants.Readable, name: Str, is_required: Bool) -> List<
 
   listed = version_list.parse(path, read_text(folder, path))
   if is_required and listed.is_empty() { fail Problem { path, line: 1, reason: :no_versions } }
-  listed
+  selection.select(name, listed, is_required, table, run_date)
 }
 
 fn read_text(folder: grants.Readable, path: Str) -> Text {
+  claim if succeeds {
+    any grants.Readable.read(_, name, _) returned bytes { name == path and bytes == result.bytes }
+  }
+
+  claim if fails problem { problem.path == path }
+
   contents = folder.read(path) catch error {
     reason: Reason = if error.reason is :missing { :missing } else { :unreadable(error.reason) }
     fail Problem { path, line: none, reason }
@@ -71,4 +118,18 @@ fn first_line_not_utf8(contents: [u8]) -> Int {
   at = contents.split('\n').list().find_where(line => line.utf8() is none)
     else panic("lines of UTF-8 are still UTF-8 when they're joined")
   at + 1
+}
+
+// The axis's own file has been read, and the axis follows the rules for the versions in it.
+spec fn matches_file(axis: Axis, is_required: Bool, table: Table, run_date: time.Date) -> Bool {
+  any read_text(_, path) returned text {
+    path == "{axis.name}.txt"
+      and selection.follows_rules(
+        axis,
+        version_list.versions_in(text),
+        is_required,
+        table,
+        run_date,
+      )
+  }
 }

@@ -57,6 +57,7 @@ pub fn select(
   claim explains_drops(result, listed, table, run_date)
   claim limits_ended(result, listed, is_required, table, run_date)
   claim is_ascending(result.versions)
+  claim follows_rules(result, listed, is_required, table, run_date)
   claim if is_required and not listed.is_empty() { not result.versions.is_empty() }
 
   oldest_first = in_version_order(listed)
@@ -99,21 +100,37 @@ fn is_supported(end_of_life: time.Date, run_date: time.Date) -> Bool { run_date 
 
 // The rules, for claims. In each, `listed` is what the axis's version file has.
 
+pub spec fn follows_rules(
+  axis: Axis,
+  listed: [Text],
+  is_required: Bool,
+  table: Table,
+  run_date: time.Date,
+) -> Bool {
+  opaque
+
+  is_drawn_from(axis, listed)
+    and keeps_supported(axis, listed, table, run_date)
+    and explains_drops(axis, listed, table, run_date)
+    and limits_ended(axis, listed, is_required, table, run_date)
+    and is_ascending(axis.versions)
+}
+
 // The end of life is on or before the run date. This is spelled out so that it shares nothing with
 // is_supported.
-pub spec fn has_ended(end_of_life: time.Date?, run_date: time.Date) -> Bool {
+spec fn has_ended(end_of_life: time.Date?, run_date: time.Date) -> Bool {
   end_of_life is some(end)
     and (end.year, end.month, end.day) <= (run_date.year, run_date.month, run_date.day)
 }
 
 // No version is made up, and none is counted twice.
-pub spec fn is_drawn_from(axis: Axis, listed: [Text]) -> Bool {
+spec fn is_drawn_from(axis: Axis, listed: [Text]) -> Bool {
   (every version in axis.versions { listed.has(version) })
     and axis.versions.size + axis.dropped.size == listed.size
 }
 
 // Every version that hasn't ended is kept, and just those without a date are listed as undated.
-pub spec fn keeps_supported(axis: Axis, listed: [Text], table: Table, run_date: time.Date) -> Bool {
+spec fn keeps_supported(axis: Axis, listed: [Text], table: Table, run_date: time.Date) -> Bool {
   (every version in listed {
     has_ended(table.end_of_life(axis.name, version), run_date) or axis.versions.has(version)
   })
@@ -122,7 +139,7 @@ pub spec fn keeps_supported(axis: Axis, listed: [Text], table: Table, run_date: 
 }
 
 // Every version that's left out has an explanation, and every explanation is true.
-pub spec fn explains_drops(axis: Axis, listed: [Text], table: Table, run_date: time.Date) -> Bool {
+spec fn explains_drops(axis: Axis, listed: [Text], table: Table, run_date: time.Date) -> Bool {
   (every version in listed {
     axis.versions.has(version) or any dropped in axis.dropped { dropped.version == version }
   })
@@ -136,7 +153,7 @@ pub spec fn explains_drops(axis: Axis, listed: [Text], table: Table, run_date: t
 
 // Without a warning, no version that has ended is kept. With one, the axis is required, all of its
 // versions have ended, and only the newest is kept.
-pub spec fn limits_ended(
+spec fn limits_ended(
   axis: Axis,
   listed: [Text],
   is_required: Bool,
