@@ -44,6 +44,7 @@ pub fn Axis.report(self) -> List<LogLine> uses nothing {
   lines
 }
 
+// `listed` may be in any order.
 pub fn select(
   name: Str,
   listed: [Text],
@@ -52,13 +53,15 @@ pub fn select(
   run_date: time.Date,
 ) -> Axis {
   claim result.name == name
+  claim if is_required and not listed.is_empty() { not result.versions.is_empty() }
+
+  // Each rule is proved by itself, and the last claim gathers them for callers.
   claim is_drawn_from(result, listed)
   claim keeps_supported(result, listed, table, run_date)
   claim explains_drops(result, listed, table, run_date)
   claim limits_ended(result, listed, is_required, table, run_date)
   claim is_ascending(result.versions)
   claim follows_rules(result, listed, is_required, table, run_date)
-  claim if is_required and not listed.is_empty() { not result.versions.is_empty() }
 
   oldest_first = in_version_order(listed)
 
@@ -69,12 +72,6 @@ pub fn select(
       axis.versions == oldest_first[..at].filter(
         earlier => not has_ended(table.end_of_life(name, earlier), run_date)
       )
-    }
-
-    invariant if axis.warning is some(warning) {
-      axis.versions == [warning.version]
-        and oldest_first.last() == warning.version
-        and oldest_first.all(earlier => has_ended(table.end_of_life(name, earlier), run_date))
     }
 
     is_last_chance = is_required and axis.versions.is_empty() and at == oldest_first.size - 1
