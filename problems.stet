@@ -11,6 +11,7 @@ pub type Reason =
   | missing
   | unreadable(system.FsError)
   | not_utf8
+  | lone_carriage_return
   | invalid_axis_name(text: Text)
   | invalid_version(text: Text)
   | repeated_version(version: Text, first_line: Int)
@@ -35,6 +36,7 @@ Reason is Shown {
       :missing => "the file is missing"
       :unreadable(cause) => "the file can't be read: {cause}"
       :not_utf8 => "the text isn't UTF-8"
+      :lone_carriage_return => "a line has to end with LF or CR LF, and not with CR alone"
       :invalid_axis_name(text) => "expected an axis name, but found {text}"
       :invalid_version(text) => "expected a version, but found {text}"
       :repeated_version(version, first_line) => "version {version} is already on line {first_line}"

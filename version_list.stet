@@ -21,6 +21,11 @@ pub fn parse(path: Str, text: Str) -> List<Text> fails Problem {
       1 <= line_number <= at and entry_of(text.lines()[line_number - 1]) == seen
     }
 
+    // An editor shows a lone CR as a line break, so a comment could hide the versions below it.
+    if line.trim().has('\r') {
+      fail Problem { path, line: at + 1, reason: :lone_carriage_return }
+    }
+
     entry = entry_on(line)
     if entry.is_empty() { continue }
     if not is_version(entry) {
@@ -55,8 +60,10 @@ pub spec fn has_no_repeats(versions: [Text]) -> Bool {
 }
 
 spec fn is_bad_line(lines: [Str], at: Int) -> Bool {
-  0 <= at < lines.size
-    and not entry_of(lines[at]).is_empty()
-    and (not is_version(entry_of(lines[at]))
-      or any earlier in 0..at { entry_of(lines[earlier]) == entry_of(lines[at]) })
+  if not (0 <= at < lines.size) { return false }
+  if lines[at].trim().has('\r') { return true }
+
+  entry = entry_of(lines[at])
+  is_repeat = any earlier in 0..at { entry_of(lines[earlier]) == entry }
+  not entry.is_empty() and (is_repeat or not is_version(entry))
 }

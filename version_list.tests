@@ -15,9 +15,14 @@ test "a list that was saved on Windows is read" {
 }
 
 test "a line that isn't one version is reported" {
-  entry = each("3.9, 3.10", "3.9 3.10", "- 3.9", `"3.9"`, "3.9\r3.10", "<<<<<<< HEAD")
+  entry = each("3.9, 3.10", "3.9 3.10", "- 3.9", `"3.9"`, "<<<<<<< HEAD")
   problem = problem_in("# CPython\n\n3.8\n{entry}\n3.11\n")
   expect problem == Problem { path, line: 4, reason: :invalid_version(entry) }
+}
+
+test "a lone CR can't hide a version" {
+  expect problem_in(each("3.8\n3.9 # old\r3.10\n", "3.8\n# old\r3.10", "3.8\n3.9\r3.10"))
+    == Problem { path, line: 2, reason: :lone_carriage_return }
 }
 
 test "a repeated version is reported with both of its lines" {
