@@ -13,3 +13,17 @@
 5. An axis runs from its oldest version to its newest.
 6. The same files and run date always give me the same result.
 7. A missing or malformed file is reported with its path and line, and I get no matrix from it.
+
+## Other rules
+- A version is made of ASCII letters, digits and `. - _ +`, and begins and ends with a letter or a digit.
+- The words that mark a pre-release are, from the earliest, dev, snapshot, ea, a, alpha, b, beta, pre, preview and rc, in any case. `a` and `b` only count if a number follows, so 1.1.1a comes after 1.1.1.
+- A version that begins with a name, such as pypy3.10 or stable, counts as newer than any numbered one, and names are in alphabetical order.
+- Two spellings of one number, such as 3.9 and 3.09, are different versions, and are ordered as text.
+- A version that's twice in a list is malformed. A version may have two rows in the table only if their dates agree.
+- A date is written as YYYY-MM-DD, and can't be blank. A version with no date has no row.
+- The table has to exist, even if it only has its header. All of its rows are checked, including those of other axes, but a list is only read if it's asked for.
+- A required axis whose list has no versions is malformed, at line 1. An optional axis's list may have none, but has to exist.
+- Files are UTF-8, may begin with a byte-order mark, and end their lines with LF or CR LF. Spaces around a version or a cell are ignored.
+- Only the first problem is reported. The table is read first, and then the lists.
+- Required axes come before optional ones. A name that's given twice makes one axis, which is required if either is.
+- An axis's name can't be empty, or have a slash, a backslash or an ASCII control character. A link that leads out of the folder isn't followed.
