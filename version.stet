@@ -54,7 +54,7 @@ pub fn order_key(version: Str) -> OrderKey {
       parts.push(number_part(run.utf8_lossy()))
     } else if run.all(byte => byte.is_letter()) {
       is_numbered = runs.get(at + 1) is some(next) and starts_with_digit(next)
-      parts.push(word_part(run.utf8_lossy(), is_numbered))
+      parts.push(word_part(run.utf8_lossy(), is_first: at == 0, is_numbered: is_numbered))
     }
   }
 
@@ -73,10 +73,12 @@ fn number_part(digits: Str) -> Part {
   Part { rank: Int(Rank.number), weight: significant.size, text: significant }
 }
 
-// A lone letter only marks a pre-release if a number follows it. Python's 3.14.0a1 comes before
-// 3.14.0, but OpenSSL's 1.1.1a comes after 1.1.1.
-fn word_part(word: Str, is_numbered: Bool) -> Part {
-  if pre_release_words.find(word) is some(stage) and (word.size > 1 or is_numbered) {
+// A word that begins a version is a name, as Dart's beta and dev are. A lone letter only marks a
+// pre-release if a number follows it. Python's 3.14.0a1 comes before 3.14.0, but OpenSSL's 1.1.1a
+// comes after 1.1.1.
+fn word_part(word: Str, is_first: Bool, is_numbered: Bool) -> Part {
+  can_be_stage = not is_first and (word.size > 1 or is_numbered)
+  if can_be_stage and pre_release_words.find(word) is some(stage) {
     Part { rank: Int(Rank.pre_release), weight: stage }
   } else {
     Part { rank: Int(Rank.word), text: word }

@@ -44,6 +44,11 @@ test "names come after numbered versions" {
   expect_ascending("3.13 9999 beta nightly pypy3.9 pypy3.10 stable vnext")
 }
 
+test "names are in alphabetical order, even those that mark a pre-release after a number" {
+  expect_ascending("a1 alpha beta Canary DEV ea latest nightly pre preview rc snapshot stable")
+  expect_ascending("pypy3.10 pypy3.11-dev pypy3.11 stable")
+}
+
 test "dotted numbers are in the order of their lists" (a: List<u16>, b: List<u16>) {
   if a.is_empty() or b.is_empty() { return }
   expect (order_key(dotted(a)) < order_key(dotted(b))) == (a < b)
