@@ -31,11 +31,31 @@ test "a pre-release comes before its release" {
   expect_ascending("24 25-ea 25")
 }
 
+test "every pre-release word is at its stage, in any case and after any separator" {
+  stages = "dev snapshot ea a alpha b beta pre preview rc"
+  words = each(copy stages, stages.upper_ascii()).words().map(word => copy word)
+  separator = each("", ".", "-", "_", "+")
+
+  // An earlier stage comes first even if its number is higher.
+  pre_releases = words.flat_map(word => ["2.0{separator}{word}1", "2.0{separator}{word}10"])
+  expect_ascending("1.9 {pre_releases.join(" ")} 2.0")
+}
+
+test "only a and b need a number right after them to mark a pre-release" {
+  expect_ascending("2-dev 2-snapshot 2-ea 2-alpha 2-beta 2-pre 2-preview 2-rc 2 2-a 2-b 2-b.1")
+}
+
+test "a word that only resembles a pre-release word isn't one" {
+  word = each("c", "de", "devel", "e", "m", "nightly", "post", "prerelease", "r", "snap")
+  expect_ascending("2.0 2.0-{word} 2.0-{word}1 2.0.0")
+}
+
 test "any other suffix comes after its release, and before the next" {
   expect_ascending("3.13 3.13t 3.13.1 3.14")
   expect_ascending("1.1.1 1.1.1a 1.1.1b 1.1.1w 3.0")
   expect_ascending("8 8u92 8u392 11")
   expect_ascending("2008 2008R2 2012")
+  expect_ascending("17 17-alpine 17-Bookworm 17-slim 17.0")
 }
 
 test "a leading v is ignored" { expect_ascending("v8 9 V10 18 v20") }
