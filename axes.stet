@@ -20,7 +20,7 @@ import ./dates { Table }
 import ./layout { is_axis_name, list_path, table_path }
 import ./problems
 import ./selection
-import ./version_list
+import ./version_list { has_no_repeats }
 
 pub type Axis = selection.Axis
 pub type Dropped = selection.Dropped
@@ -52,6 +52,10 @@ pub fn build(
       }
   }
 
+  // Each name gives just one axis, in the place where it's first given.
+  claim if succeeds { has_no_repeats(names_of(result)) }
+  claim if succeeds { names_of(result) == first_mentions(required + optional) }
+
   // Each axis follows the rules, for its own file and for the table that was read.
   claim if succeeds {
     any read_table returned table_read {
@@ -64,7 +68,8 @@ pub fn build(
   table = read_table(folder)
 
   var built = List<Axis>()
-  for name in required + optional {
+  for at, name in required + optional {
+    invariant names_of(built) == first_mentions((required + optional)[..at])
     invariant every axis in built { matches_file(axis, required.has(axis.name), table, run_date) }
 
     if built.any(axis => axis.name == name) { continue }
@@ -118,6 +123,17 @@ fn first_line_not_utf8(contents: [u8]) -> Int {
   at = contents.split('\n').list().find_where(line => line.utf8() is none)
     else panic("lines of UTF-8 are still UTF-8 when they're joined")
   at + 1
+}
+
+spec fn names_of(matrix: [Axis]) -> [Text] { matrix.map(axis => axis.name) }
+
+// The names in their order, without any that was given earlier.
+spec fn first_mentions(names: [Text]) -> [Text] {
+  claim has_no_repeats(result)
+
+  last = names.last() else return []
+  earlier = first_mentions(names[..names.size - 1])
+  if earlier.has(last) { earlier } else { earlier + [last] }
 }
 
 // The axis's own file has been read, and the axis follows the rules for the versions in it.

@@ -24,6 +24,9 @@ test "axes come back in the order that they were asked for" {
 
 test "a repeated name gives one axis, which is required if it's required once" {
   expect summary(built(["mysql", "mysql"], optional: ["mysql"])) == "mysql=8.0"
+  expect summary(built(["mysql", "python", "mysql"])) == "mysql=8.0 python=3.12,3.15"
+  expect summary(built(["python"], optional: ["mysql", "python", "mysql"]))
+    == "python=3.12,3.15 mysql="
 }
 
 test "the report explains every version that was dropped, is undated or was kept too long" {

@@ -53,9 +53,9 @@ pub spec fn versions_in(text: Str) -> [Str] {
   text.lines().map(line => entry_of(line)).filter(entry => not entry.is_empty())
 }
 
-pub spec fn has_no_repeats(versions: [Text]) -> Bool {
-  every later in 0..versions.size {
-    every earlier in 0..later { versions[earlier] != versions[later] }
+pub spec fn has_no_repeats(items: [Text]) -> Bool {
+  every later in 0..items.size {
+    every earlier in 0..later { items[earlier] != items[later] }
   }
 }
 
