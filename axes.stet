@@ -56,30 +56,47 @@ pub fn build(
   claim if succeeds { has_no_repeats(names_of(result)) }
   claim if succeeds { names_of(result) == first_mentions(required + optional) }
 
-  // Each axis follows the rules, for its own file and for the table that was read.
+  // Each axis follows the rules, for the versions in its own file and the dates in end-of-life.csv.
   claim if succeeds {
     any read_table returned table_read {
-      every axis in result {
+      matches_table_file(table_read) and every axis in result {
         matches_file(axis, required.has(axis.name), table_read, run_date)
       }
     }
   }
 
   table = read_table(folder)
+  names = without_repeats(required + optional)
 
   var built = List<Axis>()
-  for at, name in required + optional {
-    invariant names_of(built) == first_mentions((required + optional)[..at])
+  for at, name in names {
+    invariant names_of(built) == names[..at]
     invariant every axis in built { matches_file(axis, required.has(axis.name), table, run_date) }
 
-    if built.any(axis => axis.name == name) { continue }
     built.push(read_axis(folder, name, required.has(name), table, run_date))
   }
 
   built
 }
 
-fn read_table(folder: grants.Readable) -> Table { dates.parse(read_text(folder, table_path)) }
+fn without_repeats(names: [Text]) -> List<Text> {
+  claim result == first_mentions(names)
+
+  var kept = List<Text>()
+  for at, name in names {
+    invariant kept == first_mentions(names[..at])
+
+    kept.push_unique(name)
+  }
+
+  kept
+}
+
+fn read_table(folder: grants.Readable) -> Table {
+  claim if succeeds { matches_table_file(result) }
+
+  dates.parse(read_text(folder, table_path))
+}
 
 fn read_axis(
   folder: grants.Readable,
@@ -130,10 +147,18 @@ spec fn names_of(matrix: [Axis]) -> [Text] { matrix.map(axis => axis.name) }
 // The names in their order, without any that was given earlier.
 spec fn first_mentions(names: [Text]) -> [Text] {
   claim has_no_repeats(result)
+  claim (every name in names { result.has(name) }) and every name in result { names.has(name) }
 
   last = names.last() else return []
   earlier = first_mentions(names[..names.size - 1])
   if earlier.has(last) { earlier } else { earlier + [last] }
+}
+
+// end-of-life.csv has been read, and the table has just the dates in it.
+spec fn matches_table_file(table: Table) -> Bool {
+  any read_text(_, path) returned text {
+    path == "end-of-life.csv" and dates.has_dates_of(table, text)
+  }
 }
 
 // The axis's own file has been read, and the axis follows the rules for the versions in it.

@@ -12,6 +12,15 @@ test "a date belongs to one spelling of one version of one axis" {
   expect table.end_of_life("python", each("18", "3.1", "3.10.4", "3")) is none
 }
 
+test "capitals, a leading v and leading zeros are all part of a spelling" {
+  table = parse("{header}Java,2.0-RC1,2020-01-01\nJava,2.0-rc1,2021-01-01\nJava,v08,2022-01-01\n")
+  expect table.end_of_life("Java", "2.0-RC1") == time.Date.of(2020, 1, 1)
+  expect table.end_of_life("Java", "2.0-rc1") == time.Date.of(2021, 1, 1)
+  expect table.end_of_life("Java", "v08") == time.Date.of(2022, 1, 1)
+  expect table.end_of_life("Java", each("2.0-Rc1", "2.0.RC1", "V08", "v8", "08")) is none
+  expect table.end_of_life("java", "2.0-rc1") is none
+}
+
 test "a table may have no rows" { expect parse(header).end_of_life("node", "18") is none }
 
 test "a table that was saved by a spreadsheet or lined up by hand is read" {
