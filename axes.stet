@@ -42,6 +42,9 @@ pub fn build(
     path == "end-of-life.csv" or any name in required + optional { path == "{name}.txt" }
   }
 
+  // No name leads it into another folder.
+  claim before grants.Readable.read(_, path, _) { not path.has('/') and not path.has('\\') }
+
   // The axes are the ones that were asked for, and no required one is empty.
   claim if succeeds {
     (every name in required + optional {

@@ -7,4 +7,8 @@ test is_axis_name {
   "../python"  => false
   `..\python`  => false
   "python\n"   => false
+  "sql server" => true
+  "caf\u{e9}"  => true
+  "a\u{1f}"    => false
+  "a\u{7f}"    => false
 }

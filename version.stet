@@ -21,6 +21,8 @@ type Rank = pre_release | end | word | number
 // Anything else on a line, such as a range, a quote or a second version, would end up in the matrix
 // as a version that doesn't exist.
 pub fn is_version(text: Str) -> Bool {
+  claim result == is_valid_version(text)
+
   not text.is_empty()
     and is_alphanumeric(text[0])
     and is_alphanumeric(text[text.size - 1])
@@ -28,6 +30,14 @@ pub fn is_version(text: Str) -> Bool {
 }
 
 fn is_alphanumeric(byte: u8) -> Bool { byte.is_digit() or byte.is_letter() }
+
+// The same rule, for claims.
+pub spec fn is_valid_version(text: [u8]) -> Bool {
+  text.size > 0 and every at, byte in text {
+    byte is '0'..='9' | 'a'..='z' | 'A'..='Z'
+      or (0 < at < text.size - 1 and byte is '.' | '-' | '_' | '+')
+  }
+}
 
 pub fn in_version_order(versions: [Text]) -> List<Text> {
   claim is_permutation(result, versions)

@@ -1,13 +1,13 @@
 // An axis's version file, which has one version on each line. A # begins a comment.
 
 import ./problems { Problem }
-import ./version { is_version }
+import ./version { is_valid_version, is_version }
 
 // Returns the versions in the order that the file has them.
 pub fn parse(path: Str, text: Str) -> List<Text> fails Problem {
   claim if succeeds { result == versions_in(text) }
   claim if succeeds { has_no_repeats(result) }
-  claim if succeeds { result.all(version => is_version(version)) }
+  claim if succeeds { result.all(version => is_valid_version(version)) }
 
   // A list is only refused for a line that's at fault, and that's the line that's reported.
   claim if fails problem {
@@ -65,5 +65,5 @@ spec fn is_bad_line(lines: [Str], at: Int) -> Bool {
 
   entry = entry_of(lines[at])
   is_repeat = any earlier in 0..at { entry_of(lines[earlier]) == entry }
-  not entry.is_empty() and (is_repeat or not is_version(entry))
+  not entry.is_empty() and (is_repeat or not is_valid_version(entry))
 }
