@@ -9,10 +9,9 @@ pub fn parse(path: Str, text: Str) -> List<Text> fails Problem {
   claim if succeeds { has_no_repeats(result) }
   claim if succeeds { result.all(version => is_valid_version(version)) }
 
-  // A list is only refused for a line that's at fault, and that's the line that's reported.
-  claim if fails problem {
-    problem.path == path and problem.line is some(line) and is_bad_line(text.lines(), line - 1)
-  }
+  // A list is refused just if a line is at fault, and the first such line is reported.
+  claim succeeds == is_well_formed(text)
+  claim if fails problem { problem.path == path and is_first_fault(problem, text) }
 
   var versions = List<Text>(), first_lines = Map<Str, Int>()
   for at, line in text.lines() {
@@ -20,6 +19,12 @@ pub fn parse(path: Str, text: Str) -> List<Text> fails Problem {
     invariant every seen, line_number in first_lines {
       1 <= line_number <= at and entry_of(text.lines()[line_number - 1]) == seen
     }
+
+    invariant every earlier in 0..at {
+      entry_of(text.lines()[earlier]).is_empty() or first_lines.has(entry_of(text.lines()[earlier]))
+    }
+
+    invariant is_good_up_to(text.lines(), at)
 
     // An editor shows a lone CR as a line break, so a comment could hide the versions below it.
     if line.trim().has('\r') {
@@ -57,6 +62,27 @@ pub spec fn has_no_repeats(items: [Text]) -> Bool {
   every later in 0..items.size {
     every earlier in 0..later { items[earlier] != items[later] }
   }
+}
+
+pub spec fn is_well_formed(text: Str) -> Bool { is_good_up_to(text.lines(), text.lines().size) }
+
+// The problem is on the first line that's at fault, and its reason is true of that line.
+pub spec fn is_first_fault(problem: Problem, text: Str) -> Bool {
+  lines = text.lines()
+  line = problem.line else return false
+  at = line - 1
+  is_bad_line(lines, at) and is_good_up_to(lines, at) and match problem.reason {
+    :lone_carriage_return => lines[at].trim().has('\r')
+    :invalid_version(entry) => entry == entry_of(lines[at]) and not is_valid_version(entry)
+    :repeated_version(entry, first_line) => entry == entry_of(lines[at])
+      and 1 <= first_line <= at
+      and entry == entry_of(lines[first_line - 1])
+    else => false
+  }
+}
+
+spec fn is_good_up_to(lines: [Str], end: Int) -> Bool {
+  every at in 0..end { not is_bad_line(lines, at) }
 }
 
 spec fn is_bad_line(lines: [Str], at: Int) -> Bool {

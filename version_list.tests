@@ -31,6 +31,11 @@ test "a repeated version is reported with both of its lines" {
   expect "{problem}" == `"python.txt", line 4: version 3.11 is already on line 2`
 }
 
+test "only the first bad line is reported" {
+  expect problem_in("3.9\n3.9\n3.10,\n").line == 2
+  expect problem_in("3.9\n3.10,\n3.9\n").line == 2
+}
+
 test "a message escapes what it quotes from the file" {
   problem = problem_in("3.9\u{1b}[2J")
   expect "{problem}" == `"python.txt", line 1: expected a version, but found "3.9\x1b[2J"`
