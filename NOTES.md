@@ -23,6 +23,7 @@
 - A version that's twice in a list is malformed. A version may have two rows in the table only if their dates agree.
 - A date is written as YYYY-MM-DD, and can't be blank. A version with no date has no row.
 - The table has to exist, even if it only has its header. All of its rows are checked, including those of other axes, but a list is only read if it's asked for.
+- The table's blank lines and rows are skipped. Each other row has as many cells as the header, and no two columns have the same name, though any number may have none. The quotes around a cell come right beside its commas.
 - A required axis whose list has no versions is malformed, at line 1. An optional axis's list may have none, but has to exist.
 - Files are UTF-8, may begin with a byte-order mark, and end their lines with LF or CR LF. Spaces around a version or a cell are ignored.
 - Only the first problem is reported. The table is read first, and then the lists.

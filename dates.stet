@@ -1,6 +1,7 @@
 // The end-of-life table, which is a CSV file with the columns axis, version and end_of_life.
 
 import csv
+import system
 import time
 import ./layout { is_axis_name, table_path }
 import ./problems { Problem, Reason }
@@ -29,50 +30,91 @@ pub fn parse(text: Str) -> Table fails Problem {
 fn read_rows(text: Str) -> Table {
   claim if succeeds { has_dates_of(result, text) }
 
-  var reader = csv.named_reader(text, ',')
-  reader.rename_columns(name => name.trim())
-  if columns.first_where(name => not reader.names.has(name)) is some(name) {
-    fail problem_at(reader.line, :missing_column(name))
-  }
-
-  var table = Table { entries: Map() }
-  spec header = header_in(text)
   spec rows = rows_in(text)
   spec var done = 0
-  prove reader.names.size == header.size
-  prove every i in 0..header.size { reader.names[i] == header[i].trim() }
-  while reader.next() {
-    invariant 0 <= done <= rows.size and csv.table_of(reader.remaining(), ',') == rows[done..]
+
+  // csv.named_reader would judge the names and a row's width before their spaces are trimmed.
+  var reader = csv.reader(text, ',')
+  header: List<Text> = if next_row(edit reader) {
+    reader.row.map(name => copy name.trim())
+  } else {
+    []
+  }
+
+  check_header(reader.line, header)
+  prove header == header_in(text)
+
+  var table = Table { entries: Map() }
+  while next_row(edit reader) {
+    invariant is_ready(reader)
+      and 0 <= done <= rows.size
+      and filled_rows(reader.remaining()) == rows[done..]
     invariant every axis: Text {
       every version: Text {
         table.end_of_life(axis, version) == date_in(header, rows[..done], axis, version)
       }
     }
 
+    row = reader.row
     spec done += 1
-    spec row = rows[done - 1]
-    prove csv.has_same_cells([reader.row], [row])
-    prove reader.row.size == row.size and every i in 0..row.size { reader.row[i] == row[i] }
-    prove reader.row.all(cell => cell.is_blank()) == is_blank_row(row)
-    prove reader.get("axis") is some(found) and found.trim() == cell_in(header, row, "axis")
-    prove reader.get("version") is some(found) and found.trim() == cell_in(header, row, "version")
-    prove reader.get("end_of_life") is some(found)
-      and found.trim() == cell_in(header, row, "end_of_life")
-    prove rows[..done][..done - 1] == rows[..done - 1] and rows[..done].last() == row
-    if reader.row.all(cell => cell.is_blank()) { continue }
+    prove rows[..done][..done - 1] == rows[..done - 1] and rows[..done].last() == trimmed(row)
+    if row.size != header.size {
+      fail problem_at(reader.line, :invalid_csv(:wrong_cell_count))
+    }
+
     table.add_row(
       reader.line,
-      cell(reader, "axis"),
-      cell(reader, "version"),
-      cell(reader, "end_of_life"),
+      cell(header, row, "axis"),
+      cell(header, row, "version"),
+      cell(header, row, "end_of_life"),
     )
   }
 
   table
 }
 
-fn cell(reader: csv.Reader, column: Str) -> Str {
-  (reader.get(column) else panic("the header was checked for each column")).trim()
+// Moves to the next row that isn't blank, and returns false if there's none.
+fn next_row(edit reader: csv.Reader) -> Bool {
+  proved require is_ready(reader)
+
+  spec rows = filled_rows((old reader).remaining())
+
+  claim if succeeds { is_ready(reader) and result == (rows.size > 0) }
+  claim if succeeds and result {
+    trimmed(reader.row) == rows[0] and filled_rows(reader.remaining()) == rows[1..]
+  }
+
+  while reader.next() {
+    invariant is_ready(reader) and filled_rows(reader.remaining()) == rows
+
+    if not reader.row.all(cell => cell.is_blank()) { return true }
+  }
+
+  false
+}
+
+fn check_header(line: Int, header: [Text]) {
+  var seen = Set<Str>()
+  for name in header {
+    if not name.is_empty() and seen.has(name) {
+      fail problem_at(line, :invalid_csv(:duplicate_column))
+    }
+
+    seen.add(name)
+  }
+
+  if columns.first_where(name => not header.has(name)) is some(name) {
+    fail problem_at(line, :missing_column(name))
+  }
+}
+
+fn cell(header: [Text], row: [Text], column: Str) -> Str {
+  require row.size == header.size
+  claim result == cell_in(header, trimmed(row), column)
+
+  at = header.find_where(name => name == column)
+    else panic("the header was checked for each column")
+  row[at].trim()
 }
 
 fn Table.add_row(edit self, line: Int, axis: Str, version: Str, date_text: Str) {
@@ -106,17 +148,9 @@ fn problem_at(line: Int, take reason: Reason) -> Problem {
 
 type Row = List<List<u8>>
 
-spec fn all_rows_in(text: Str) -> [Row] { csv.table_of(csv.without_bom(text, true), ',') }
-
-spec fn header_in(text: Str) -> Row { all_rows_in(text).first() else [] }
-
-spec fn rows_in(text: Str) -> [Row] {
-  if all_rows_in(text).is_empty() { [] } else { all_rows_in(text)[1..] }
-}
-
-spec fn cell_in(header: Row, row: Row, column: Str) -> [u8] {
-  at = header.find_where(name => name.trim() == column) else return []
-  if at < row.size { row[at].trim() } else { [] }
+// The rows that aren't blank, with their cells trimmed.
+spec fn filled_rows(text: [u8]) -> [Row] {
+  csv.table_of(text, ',').filter(row => not is_blank_row(row)).map(row => trimmed(row))
 }
 
 spec fn is_blank_row(row: Row) -> Bool {
@@ -125,12 +159,24 @@ spec fn is_blank_row(row: Row) -> Bool {
   }
 }
 
+spec fn trimmed(row: Row) -> Row { row.map(cell => cell.trim()) }
+
+spec fn header_in(text: Str) -> Row { filled_rows(csv.without_bom(text, true)).first() else [] }
+
+spec fn rows_in(text: Str) -> [Row] {
+  all = filled_rows(csv.without_bom(text, true))
+  if all.is_empty() { [] } else { all[1..] }
+}
+
+spec fn cell_in(header: Row, row: Row, column: Str) -> [u8] {
+  at = header.find_where(name => name == column) else return []
+  row.get(at) else []
+}
+
 // The date in the last of the rows that has just this axis and version.
 spec fn date_in(header: Row, rows: [Row], axis: [u8], version: [u8]) -> time.Date? {
   row = rows.last() else return none
-  if not is_blank_row(row)
-      and cell_in(header, row, "axis") == axis
-      and cell_in(header, row, "version") == version {
+  if cell_in(header, row, "axis") == axis and cell_in(header, row, "version") == version {
     time.parsed_date(cell_in(header, row, "end_of_life"))
   } else {
     date_in(header, rows[..rows.size - 1], axis, version)
@@ -144,4 +190,13 @@ pub spec fn has_dates_of(table: Table, text: Str) -> Bool {
       table.end_of_life(axis, version) == date_in(header_in(text), rows_in(text), axis, version)
     }
   }
+}
+
+// The reader is as `csv.reader` made it, apart from its position.
+spec fn is_ready(reader: csv.Reader) -> Bool {
+  reader.separator_byte() == ','
+    and reader.names.is_empty()
+    and reader.max_cells == system.no_limit
+    and not reader.is_exact()
+    and not reader.has_failed()
 }

@@ -29,12 +29,20 @@ test "a table that was saved by a spreadsheet or lined up by hand is read" {
   expect parse(text).end_of_life("node", "18") == time.Date.of(2025, 4, 30)
 }
 
+test "spaces don't make an empty line or an unnamed column malformed" {
+  gap = each("", " ", "\t ")
+  text = "{gap}\naxis,version,end_of_life,{gap},{gap}\n{gap}\nnode,18,2025-04-30,,\n{gap}"
+  expect parse(text).end_of_life("node", "18") == time.Date.of(2025, 4, 30)
+}
+
 test "a header that lacks a column is reported" {
   expect problem_in("") == problem_at(1, :missing_column("axis"))
   expect problem_in("node,18,2025-04-30\n") == problem_at(1, :missing_column("axis"))
   expect problem_in("\n\naxis,version,eol\n") == problem_at(3, :missing_column("end_of_life"))
   expect problem_in("\naxis,version, version,end_of_life\n")
     == problem_at(2, :invalid_csv(:duplicate_column))
+  expect problem_in("note,axis,version,end_of_life,note\n")
+    == problem_at(1, :invalid_csv(:duplicate_column))
 }
 
 test "a date that doesn't exist or could be misread is reported" {
@@ -46,6 +54,7 @@ test "a row that's malformed in another way is reported" {
   expect problem_in("{header},18,2025-04-30") == problem_at(2, :invalid_axis_name(""))
   expect problem_in("{header}node,<18,2025-04-30") == problem_at(2, :invalid_version("<18"))
   expect problem_in("{header}node,18") == problem_at(2, :invalid_csv(:wrong_cell_count))
+  expect problem_in("{header}node,18,2025-04-30,") == problem_at(2, :invalid_csv(:wrong_cell_count))
   expect problem_in("{header}\"node,18,2025-04-30\n\n")
     == problem_at(2, :invalid_csv(:unclosed_quote))
 }
