@@ -3,9 +3,9 @@
 import csv
 import system
 import time
-import ./layout { is_axis_name, table_path }
+import ./layout { is_axis_name, is_valid_axis_name, table_path }
 import ./problems { Problem, Reason }
-import ./version { is_version }
+import ./version { is_valid_version, is_version }
 
 const columns: List<Text> = ["axis", "version", "end_of_life"]
 
@@ -20,7 +20,20 @@ pub fn Table.end_of_life(self, axis: Str, version: Str) -> time.Date? {
 
 // Every row is checked, so a mistake is found whichever axes a caller asks for.
 pub fn parse(text: Str) -> Table fails Problem {
+  claim succeeds == is_well_formed(text)
   claim if succeeds { has_dates_of(result, text) }
+  claim if fails problem { is_in_table(problem) }
+
+  // No row is overruled by another, wherever it stands in the file.
+  claim if succeeds {
+    header = header_in(text)
+    every row in rows_in(text) {
+      date_in(header, rows_in(text), cell_in(header, row, "axis"), cell_in(header, row, "version"))
+        == time.parsed_date(cell_in(header, row, "end_of_life"))
+    }
+  } by {
+    every_row_counts(header_in(text), rows_in(text), rows_in(text).size)
+  }
 
   read_rows(text) catch csv.ParseError(error) {
     fail problem_at(error.line, :invalid_csv(error.kind))
@@ -28,7 +41,9 @@ pub fn parse(text: Str) -> Table fails Problem {
 }
 
 fn read_rows(text: Str) -> Table {
+  claim succeeds == is_well_formed(text)
   claim if succeeds { has_dates_of(result, text) }
+  claim if fails Problem(problem) { is_in_table(problem) }
 
   spec rows = rows_in(text)
   spec var done = 0
@@ -41,14 +56,16 @@ fn read_rows(text: Str) -> Table {
     []
   }
 
-  check_header(reader.line, header)
   prove header == header_in(text)
+  check_header(reader.line, header)
 
   var table = Table { entries: Map() }
   while next_row(edit reader) {
     invariant is_ready(reader)
       and 0 <= done <= rows.size
       and filled_rows(reader.remaining()) == rows[done..]
+    invariant is_csv(reader.remaining()) == is_csv(csv.without_bom(text, true))
+    invariant every at in 0..done { is_good_row(header, rows, at) }
     invariant every axis: Text {
       every version: Text {
         table.end_of_life(axis, version) == date_in(header, rows[..done], axis, version)
@@ -80,12 +97,15 @@ fn next_row(edit reader: csv.Reader) -> Bool {
   spec rows = filled_rows((old reader).remaining())
 
   claim if succeeds { is_ready(reader) and result == (rows.size > 0) }
+  claim is_csv((old reader).remaining())
+    == (succeeds and (not result or is_csv(reader.remaining())))
   claim if succeeds and result {
     trimmed(reader.row) == rows[0] and filled_rows(reader.remaining()) == rows[1..]
   }
 
   while reader.next() {
     invariant is_ready(reader) and filled_rows(reader.remaining()) == rows
+    invariant is_csv(reader.remaining()) == is_csv((old reader).remaining())
 
     if not reader.row.all(cell => cell.is_blank()) { return true }
   }
@@ -94,8 +114,14 @@ fn next_row(edit reader: csv.Reader) -> Bool {
 }
 
 fn check_header(line: Int, header: [Text]) {
+  claim succeeds == is_good_header(header)
+  claim if fails problem { is_in_table(problem) }
+
   var seen = Set<Str>()
-  for name in header {
+  for at, name in header {
+    invariant every other: Text { seen.has(other) == header[..at].has(other) }
+    invariant has_distinct_names(header[..at])
+
     if not name.is_empty() and seen.has(name) {
       fail problem_at(line, :invalid_csv(:duplicate_column))
     }
@@ -118,6 +144,13 @@ fn cell(header: [Text], row: [Text], column: Str) -> Str {
 }
 
 fn Table.add_row(edit self, line: Int, axis: Str, version: Str, date_text: Str) {
+  claim succeeds == is_good_entry(
+    axis,
+    version,
+    time.parsed_date(date_text),
+    (old self).end_of_life(axis, version),
+  )
+  claim if fails problem { is_in_table(problem) }
   claim if succeeds {
     every other_axis: Text {
       every other_version: Text {
@@ -192,6 +225,48 @@ pub spec fn has_dates_of(table: Table, text: Str) -> Bool {
   }
 }
 
+pub spec fn is_well_formed(text: Str) -> Bool {
+  is_csv(csv.without_bom(text, true))
+    and is_good_header(header_in(text))
+    and every at in 0..rows_in(text).size { is_good_row(header_in(text), rows_in(text), at) }
+}
+
+spec fn is_csv(text: [u8]) -> Bool { csv.is_table(text, ',', system.no_limit) }
+
+spec fn is_good_header(header: Row) -> Bool {
+  header.has("axis")
+    and header.has("version")
+    and header.has("end_of_life")
+    and has_distinct_names(header)
+}
+
+spec fn has_distinct_names(header: Row) -> Bool {
+  every later in 0..header.size {
+    every earlier in 0..later { header[later].is_empty() or header[earlier] != header[later] }
+  }
+}
+
+spec fn is_good_row(header: Row, rows: [Row], at: Int) -> Bool {
+  row = rows.get(at) else return false
+  axis = cell_in(header, row, "axis")
+  version = cell_in(header, row, "version")
+  date = time.parsed_date(cell_in(header, row, "end_of_life"))
+  row.size == header.size
+    and is_good_entry(axis, version, date, date_in(header, rows[..at], axis, version))
+}
+
+// `earlier` is the date that the rows above this one give to its axis and version.
+spec fn is_good_entry(axis: [u8], version: [u8], date: time.Date?, earlier: time.Date?) -> Bool {
+  is_valid_axis_name(axis)
+    and is_valid_version(version)
+    and date is not none
+    and (earlier is none or earlier == date)
+}
+
+spec fn is_in_table(problem: Problem) -> Bool {
+  problem.path == "end-of-life.csv" and problem.line is not none
+}
+
 // The reader is as `csv.reader` made it, apart from its position.
 spec fn is_ready(reader: csv.Reader) -> Bool {
   reader.separator_byte() == ','
@@ -199,4 +274,21 @@ spec fn is_ready(reader: csv.Reader) -> Bool {
     and reader.max_cells == system.no_limit
     and not reader.is_exact()
     and not reader.has_failed()
+}
+
+proof fn every_row_counts(header: Row, rows: [Row], end: Int) {
+  require 0 <= end <= rows.size
+  decreases end
+
+  claim if every at in 0..end { is_good_row(header, rows, at) } {
+    every row in rows[..end] {
+      date_in(header, rows[..end], cell_in(header, row, "axis"), cell_in(header, row, "version"))
+        == time.parsed_date(cell_in(header, row, "end_of_life"))
+    }
+  }
+
+  if end > 0 {
+    every_row_counts(header, rows, end - 1)
+    prove rows[..end][..end - 1] == rows[..end - 1]
+  }
 }
