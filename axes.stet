@@ -68,12 +68,16 @@ pub fn build(
     }
   }
 
+  // There's no matrix if a file is missing, unreadable or malformed.
+  claim if succeeds { has_read_only_good_files() }
+
   table = read_table(folder)
   names = without_repeats(required + optional)
 
   var built = List<Axis>()
   for at, name in names {
     invariant names_of(built) == names[..at]
+    invariant has_read_only_good_files()
     invariant every axis in built { matches_file(axis, required.has(axis.name), table, run_date) }
 
     built.push(read_axis(folder, name, required.has(name), table, run_date))
@@ -96,7 +100,7 @@ fn without_repeats(names: [Text]) -> List<Text> {
 }
 
 fn read_table(folder: grants.Readable) -> Table {
-  claim if succeeds { matches_table_file(result) }
+  claim if succeeds { matches_table_file(result) and has_read_only_good_files() }
 
   dates.parse(read_text(folder, table_path))
 }
@@ -113,6 +117,7 @@ fn read_axis(
   }
 
   claim if succeeds and is_required { not result.versions.is_empty() }
+  claim if succeeds { has_read_only_good_files() }
 
   path = list_path(name)
   if not is_axis_name(name) {
@@ -129,6 +134,7 @@ fn read_text(folder: grants.Readable, path: Str) -> Text {
     any grants.Readable.read(_, name, _) returned bytes { name == path and bytes == result.bytes }
   }
 
+  claim if succeeds { grants.Readable.read never failed }
   claim if fails problem { problem.path == path }
 
   contents = folder.read(path) catch error {
@@ -176,4 +182,16 @@ spec fn matches_file(axis: Axis, is_required: Bool, table: Table, run_date: time
         run_date,
       )
   }
+}
+
+spec fn has_read_only_good_files() -> Bool {
+  grants.Readable.read never failed
+    and read_text never failed
+    and every read_text(_, path) returned text {
+      if path == "end-of-life.csv" {
+        dates.is_well_formed(text)
+      } else {
+        version_list.is_well_formed(text)
+      }
+    }
 }

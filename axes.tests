@@ -72,6 +72,20 @@ test "a malformed list is reported, but only if its axis is asked for" {
   expect built(["python"]) succeeds
 }
 
+test "a malformed list gives no matrix, even for an optional axis" {
+  Fs.write_file("mysql.txt", "8.0\n8.0\n")
+  expect problem_with(["python"], optional: ["mysql"])
+    == Problem { path: "mysql.txt", line: 2, reason: :repeated_version("8.0", 1) }
+}
+
+test "the first problem is reported: the table's, then a required list's, then an optional one's" {
+  expect problem_with(["python", "ruby", "go"], optional: ["ada"]).path == "ruby.txt"
+
+  Fs.write_file("end-of-life.csv", "")
+  expect problem_with(["ruby"]).path == "end-of-life.csv"
+  expect problem_with([]).path == "end-of-life.csv"
+}
+
 test "a malformed row is reported, whichever axis it's for" {
   Fs.write_file("end-of-life.csv", "axis,version,end_of_life\nruby,3.1,soon\n")
   expect problem_with(["python"])

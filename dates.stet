@@ -218,6 +218,8 @@ spec fn date_in(header: Row, rows: [Row], axis: [u8], version: [u8]) -> time.Dat
 
 // Looking up any axis and version gives the date in its row of the text, or none if it has no row.
 pub spec fn has_dates_of(table: Table, text: Str) -> Bool {
+  opaque
+
   every axis: Text {
     every version: Text {
       table.end_of_life(axis, version) == date_in(header_in(text), rows_in(text), axis, version)
@@ -226,6 +228,8 @@ pub spec fn has_dates_of(table: Table, text: Str) -> Bool {
 }
 
 pub spec fn is_well_formed(text: Str) -> Bool {
+  opaque
+
   is_csv(csv.without_bom(text, true))
     and is_good_header(header_in(text))
     and every at in 0..rows_in(text).size { is_good_row(header_in(text), rows_in(text), at) }

@@ -55,6 +55,10 @@ fn entry_on(line: Str) -> Str { line.cut('#').0.trim() }
 spec fn entry_of(line: Str) -> Str { line.cut('#').0.trim() }
 
 pub spec fn versions_in(text: Str) -> [Str] {
+  opaque
+
+  claim every version in result { version.size <= text.size }
+
   text.lines().map(line => entry_of(line)).filter(entry => not entry.is_empty())
 }
 
@@ -64,10 +68,16 @@ pub spec fn has_no_repeats(items: [Text]) -> Bool {
   }
 }
 
-pub spec fn is_well_formed(text: Str) -> Bool { is_good_up_to(text.lines(), text.lines().size) }
+pub spec fn is_well_formed(text: Str) -> Bool {
+  opaque
+
+  is_good_up_to(text.lines(), text.lines().size)
+}
 
 // The problem is on the first line that's at fault, and its reason is true of that line.
 pub spec fn is_first_fault(problem: Problem, text: Str) -> Bool {
+  opaque
+
   lines = text.lines()
   line = problem.line else return false
   at = line - 1
