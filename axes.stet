@@ -17,7 +17,7 @@ must only panic explicitly
 import grants
 import time
 import ./dates { Table }
-import ./layout { is_axis_name, list_path, table_path }
+import ./layout { is_axis_name, is_valid_axis_name, list_path, table_path }
 import ./problems
 import ./selection
 import ./version_list { has_no_repeats }
@@ -71,6 +71,12 @@ pub fn build(
   // There's no matrix if a file is missing, unreadable or malformed.
   claim if succeeds { has_read_only_good_files() }
 
+  // Good files always give a matrix, since a problem is true of the file that it names.
+  claim if fails problem {
+    is_table_fault(problem)
+      or any name in required + optional { is_list_fault(problem, name, required.has(name)) }
+  }
+
   table = read_table(folder)
   names = without_repeats(required + optional)
 
@@ -101,6 +107,7 @@ fn without_repeats(names: [Text]) -> List<Text> {
 
 fn read_table(folder: grants.Readable) -> Table {
   claim if succeeds { matches_table_file(result) and has_read_only_good_files() }
+  claim if fails problem { is_table_fault(problem) }
 
   dates.parse(read_text(folder, table_path))
 }
@@ -118,6 +125,7 @@ fn read_axis(
 
   claim if succeeds and is_required { not result.versions.is_empty() }
   claim if succeeds { has_read_only_good_files() }
+  claim if fails problem { is_list_fault(problem, name, is_required) }
 
   path = list_path(name)
   if not is_axis_name(name) {
@@ -135,7 +143,7 @@ fn read_text(folder: grants.Readable, path: Str) -> Text {
   }
 
   claim if succeeds { grants.Readable.read never failed }
-  claim if fails problem { problem.path == path }
+  claim if fails problem { problem.path == path and is_read_fault(problem) }
 
   contents = folder.read(path) catch error {
     reason: Reason = if error.reason is :missing { :missing } else { :unreadable(error.reason) }
@@ -146,6 +154,8 @@ fn read_text(folder: grants.Readable, path: Str) -> Text {
 }
 
 fn first_line_not_utf8(contents: [u8]) -> Int {
+  claim is_first_line_not_utf8(contents, result)
+
   at = contents.split('\n').list().find_where(line => line.utf8() is none)
     else panic("lines of UTF-8 are still UTF-8 when they're joined")
   at + 1
@@ -194,4 +204,56 @@ spec fn has_read_only_good_files() -> Bool {
         version_list.is_well_formed(text)
       }
     }
+}
+
+spec fn is_table_fault(problem: Problem) -> Bool {
+  problem.path == "end-of-life.csv" and (is_read_fault(problem) or is_malformed_table(problem))
+}
+
+spec fn is_malformed_table(problem: Problem) -> Bool {
+  any read_text(_, path) returned text {
+    path == problem.path and problem.line is not none and not dates.is_well_formed(text)
+  }
+}
+
+spec fn is_list_fault(problem: Problem, name: Str, is_required: Bool) -> Bool {
+  problem.path == "{name}.txt"
+    and if problem.reason is :invalid_axis_name(found) {
+      found == name and problem.line is none and not is_valid_axis_name(name)
+    } else {
+      is_read_fault(problem) or is_malformed_list(problem, is_required)
+    }
+}
+
+spec fn is_malformed_list(problem: Problem, is_required: Bool) -> Bool {
+  any read_text(_, path) returned text {
+    path == problem.path
+      and if problem.reason is :no_versions {
+        is_required and problem.line == 1 and version_list.versions_in(text).is_empty()
+      } else {
+        version_list.is_first_fault(problem, text)
+      }
+  }
+}
+
+// Reading the problem's file failed for its reason, or gave bytes that aren't UTF-8 on its line.
+spec fn is_read_fault(problem: Problem) -> Bool {
+  if problem.line is some(line) {
+    problem.reason is :not_utf8 and any grants.Readable.read(_, path, _) returned bytes {
+      path == problem.path and is_first_line_not_utf8(bytes, line)
+    }
+  } else {
+    any grants.Readable.read(_, path, _) failed error {
+      path == problem.path
+        and problem.reason
+          == if error.reason is :missing { :missing } else { :unreadable(error.reason) }
+    }
+  }
+}
+
+spec fn is_first_line_not_utf8(contents: [u8], line: Int) -> Bool {
+  lines = contents.parts('\n')
+  1 <= line <= lines.size
+    and not is_utf8(lines[line - 1])
+    and every earlier in 0..line - 1 { is_utf8(lines[earlier]) }
 }
