@@ -2,7 +2,8 @@
 
 import time
 import ./dates { Table }
-import ./version { in_version_order, is_ascending, order_key }
+import ./version { in_version_order }
+import ./version_order { is_ascending, is_no_newer }
 
 // Each list runs from the oldest version to the newest. The undated ones are in `versions` too, and
 // so is the one that the warning is about.
@@ -167,7 +168,7 @@ spec fn limits_ended(
       and table.end_of_life(axis.name, warning.version) == warning.end_of_life
       and every version in listed {
         has_ended(table.end_of_life(axis.name, version), run_date)
-          and order_key(version) <= order_key(warning.version)
+          and is_no_newer(version, warning.version)
       }
   }
 }

@@ -1,5 +1,12 @@
 // What counts as a version, and which of two is the newer.
 
+part proofs/version
+
+import ./version_order {
+  Piece, are_earlier, is_ascending, is_earlier, is_name, is_no_newer, is_older, pieces_before,
+  pieces_of, runs_of, word_piece,
+}
+
 // From the earliest stage of a release to the latest.
 const pre_release_words: List<Text> = [
   "dev", "snapshot", "ea", "a", "alpha", "b", "beta", "pre", "preview", "rc",
@@ -43,23 +50,46 @@ pub fn in_version_order(versions: [Text]) -> List<Text> {
   claim is_permutation(result, versions)
   claim is_ascending(result)
 
-  versions.sorted_by(version => order_key(version))
+  sorted = sorted_by_key(versions)
+  prove every later in 0..sorted.size {
+    every earlier in 0..later { is_no_newer(sorted[earlier], sorted[later]) }
+  } by {
+    keys_compare(
+      order_key(sorted[earlier]),
+      order_key(sorted[later]),
+      sorted[earlier],
+      sorted[later],
+    )
+  }
+
+  sorted
 }
 
-pub spec fn is_ascending(versions: [Text]) -> Bool {
-  every later in 0..versions.size {
-    every earlier in 0..later { order_key(versions[earlier]) <= order_key(versions[later]) }
+fn sorted_by_key(versions: [Text]) -> List<Text> {
+  claim is_permutation(result, versions)
+  claim every later in 0..result.size {
+    every earlier in 0..later { order_key(result[earlier]) <= order_key(result[later]) }
   }
+
+  versions.sorted_by(version => order_key(version))
 }
 
 // The newer of two versions has the greater key.
 pub fn order_key(version: Str) -> OrderKey {
+  claim is_key_of(result, version)
+
   lowercase = version.lower_ascii()
   bare = without_leading_v(lowercase)
   runs = bare.bytes.chunks_by(byte => (byte.is_digit(), byte.is_letter()))
 
+  prove bare == version_order.bare(version)
+  prove runs == runs_of(version)
+
   var parts = List<Part>()
   for at, run in runs {
+    invariant are_parts_of(parts, pieces_before(runs, at))
+
+    prove every byte in run { byte.is_digit() == run[0].is_digit() }
     if starts_with_digit(run) {
       parts.push(number_part(run.utf8_lossy()))
     } else if run.all(byte => byte.is_letter()) {
@@ -79,6 +109,9 @@ fn without_leading_v(version: Str) -> Str {
 fn starts_with_digit(text: [u8]) -> Bool { text.first() is some(byte) and byte.is_digit() }
 
 fn number_part(digits: Str) -> Part {
+  claim if are_digits(digits) { is_part_of(result, :number(value_of_digits(digits, 10))) }
+
+  proof leading_zeros_add_nothing(digits, digits.skip(0, "0"))
   significant = digits[digits.skip(0, "0")..]
   Part { rank: Int(Rank.number), weight: significant.size, text: significant }
 }
@@ -87,6 +120,8 @@ fn number_part(digits: Str) -> Part {
 // pre-release if a number follows it. Python's 3.14.0a1 comes before 3.14.0, but OpenSSL's 1.1.1a
 // comes after 1.1.1.
 fn word_part(word: Str, is_first: Bool, is_numbered: Bool) -> Part {
+  claim is_part_of(result, word_piece(word, is_first, is_numbered))
+
   can_be_stage = not is_first and (word.size > 1 or is_numbered)
   if can_be_stage and pre_release_words.find(word) is some(stage) {
     Part { rank: Int(Rank.pre_release), weight: stage }

@@ -1,0 +1,88 @@
+// The order of versions as README.md and NOTES.md give it, for claims. It shares nothing with
+// order_key, so that one slip can't change both.
+
+// 3.10rc1 is number(3), number(10), pre_release(9), number(1) and end.
+pub spec type Piece = pre_release(Int) | end | word(List<u8>) | number(Int)
+
+pub spec fn is_ascending(versions: [Text]) -> Bool {
+  every later in 0..versions.size {
+    every earlier in 0..later { is_no_newer(versions[earlier], versions[later]) }
+  }
+}
+
+pub spec fn is_no_newer(a: [u8], b: [u8]) -> Bool { a == b or is_older(a, b) }
+
+pub spec fn is_older(a: [u8], b: [u8]) -> Bool {
+  opaque
+
+  if is_name(a) != is_name(b) {
+    is_name(b)
+  } else if pieces_of(a) != pieces_of(b) {
+    are_earlier(pieces_of(a), pieces_of(b))
+  } else {
+    a.less(b)
+  }
+}
+
+// The first pieces that differ decide.
+pub spec fn are_earlier(a: [Piece], b: [Piece]) -> Bool {
+  if a.is_empty() or b.is_empty() { return not b.is_empty() }
+  if a[0] == b[0] { are_earlier(a[1..], b[1..]) } else { is_earlier(a[0], b[0]) }
+}
+
+pub spec fn is_earlier(a: Piece, b: Piece) -> Bool {
+  match a {
+    :pre_release(stage) => if b is :pre_release(other) { stage < other } else { true }
+    :end => b is :word(_) | :number(_)
+    :word(letters) => if b is :word(other) { letters.less(other) } else { b is :number(_) }
+    :number(value) => b is :number(other) and value < other
+  }
+}
+
+pub spec fn is_name(version: [u8]) -> Bool { not has_digit_at(bare(version), 0) }
+
+pub spec fn pieces_of(version: [u8]) -> [Piece] {
+  runs = runs_of(version)
+  pieces_before(runs, runs.size) + [Piece.end]
+}
+
+// The runs of digits, of letters and of anything else.
+pub spec fn runs_of(version: [u8]) -> [List<u8>] {
+  bare(version).chunks_by(byte => (byte.is_digit(), byte.is_letter()))
+}
+
+// The version in lowercase, and without a v before its first number.
+pub spec fn bare(version: [u8]) -> [u8] {
+  lowercase = version.map(byte => byte.lower_ascii())
+  if has_digit_at(lowercase, 1) and lowercase[0] == 'v' { lowercase[1..] } else { lowercase }
+}
+
+pub spec fn pieces_before(runs: [List<u8>], end: Int) -> [Piece] {
+  decreases end
+
+  if not (0 < end <= runs.size) { return [] }
+  earlier = pieces_before(runs, end - 1)
+  run = runs[end - 1]
+  if has_digit_at(run, 0) { return earlier + [Piece.number(value_of_digits(run, 10))] }
+  if not (every byte in run { byte.is_letter() }) { return earlier }
+  earlier + [word_piece(run, end == 1, end < runs.size and has_digit_at(runs[end], 0))]
+}
+
+pub spec fn word_piece(word: [u8], is_first: Bool, is_numbered: Bool) -> Piece {
+  if is_first { return :word(word) }
+  match word {
+    "dev" => :pre_release(0)
+    "snapshot" => :pre_release(1)
+    "ea" => :pre_release(2)
+    "a" if is_numbered => :pre_release(3)
+    "alpha" => :pre_release(4)
+    "b" if is_numbered => :pre_release(5)
+    "beta" => :pre_release(6)
+    "pre" => :pre_release(7)
+    "preview" => :pre_release(8)
+    "rc" => :pre_release(9)
+    else => :word(word)
+  }
+}
+
+spec fn has_digit_at(text: [u8], at: Size) -> Bool { at < text.size and '0' <= text[at] <= '9' }
