@@ -42,6 +42,9 @@ pub fn build(
     path == "end-of-life.csv" or any name in required + optional { path == "{name}.txt" }
   }
 
+  // It has no other way to the folder, so nothing like a file's time can change the result.
+  claim never uses files except [grants.Readable.read]
+
   // No name leads it into another folder.
   claim before grants.Readable.read(_, path, _) { not path.has('/') and not path.has('\\') }
 

@@ -61,7 +61,7 @@ pub fn select(
   claim keeps_supported(result, listed, table, run_date)
   claim explains_drops(result, listed, table, run_date)
   claim limits_ended(result, listed, is_required, table, run_date)
-  claim is_ascending(result.versions)
+  claim is_in_order(result)
   claim follows_rules(result, listed, is_required, table, run_date)
 
   oldest_first = in_version_order(listed)
@@ -74,6 +74,9 @@ pub fn select(
         earlier => not has_ended(table.end_of_life(name, earlier), run_date)
       )
     }
+
+    invariant is_ascending(dropped_versions(axis))
+      and every dropped in axis.dropped { oldest_first[..at].has(dropped.version) }
 
     is_last_chance = is_required and axis.versions.is_empty() and at == oldest_first.size - 1
     match table.end_of_life(name, version) {
@@ -111,7 +114,7 @@ pub spec fn follows_rules(
     and keeps_supported(axis, listed, table, run_date)
     and explains_drops(axis, listed, table, run_date)
     and limits_ended(axis, listed, is_required, table, run_date)
-    and is_ascending(axis.versions)
+    and is_in_order(axis)
 }
 
 // The end of life is on or before the run date. This is spelled out so that it shares nothing with
@@ -172,3 +175,11 @@ spec fn limits_ended(
       }
   }
 }
+
+spec fn is_in_order(axis: Axis) -> Bool {
+  is_ascending(axis.versions)
+    and is_ascending(dropped_versions(axis))
+    and is_ascending(axis.undated)
+}
+
+spec fn dropped_versions(axis: Axis) -> [Text] { axis.dropped.map(dropped => dropped.version) }
