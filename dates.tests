@@ -65,8 +65,41 @@ test "a line break inside a cell counts as a line" {
     == `"end-of-life.csv", line 4: expected a date such as 2027-10-31, but found soon`
 }
 
+// What may stand above a bad row.
+type Filler = good_row | row_of_three_lines | empty_line | spaces | commas
+
+test "a bad row is reported at the line where it begins" (fillers: List<Filler>, is_crlf: Bool) {
+  var above = "note,axis,version,end_of_life\nfirst,node,18,2025-04-30\n"
+  for at, filler in fillers {
+    above.add(match filler {
+      :good_row => ",go,{at},2025-04-30\n"
+      :row_of_three_lines => "\"a,\n\n\"\"b\"\"\",go,{at},2025-04-30\n"
+      :empty_line => "\n"
+      :spaces => " \n"
+      :commas => ",,,\n"
+    })
+  }
+
+  faults: List<(Text, Reason)> = [
+    (",a/b,20,2026-04-30", :invalid_axis_name("a/b")),
+    (",node,20+,2026-04-30", :invalid_version("20+")),
+    ("\"a\nb\",node,20,soon", :invalid_date("soon")),
+    (",node,18,2025-05-01", :conflicting_date(2)),
+    ("\"a\nb\",node,20", :invalid_csv(:wrong_cell_count)),
+    (",node, \"20\",2026-04-30", :invalid_csv(:bare_quote)),
+  ]
+
+  for (row, reason) in faults {
+    // The row below is bad too, but it isn't the first.
+    text = "{above}{row}\n,node,22,later\n".replace("\n", if is_crlf { "\r\n" } else { "\n" })
+    expect problem_in(text)
+      == Problem { path: "end-of-life.csv", line: above.count("\n") + 1, reason }
+  }
+}
+
 test "a version may have two rows only if they agree" {
   row = "node,18,2025-04-30\n"
   expect parse("{header}{row}{row}").end_of_life("node", "18") == time.Date.of(2025, 4, 30)
   expect problem_in("{header}{row}{row}node,18,2026-04-30") == problem_at(4, :conflicting_date(2))
+  expect problem_in("{header}\n{row}node,18,2024-04-30") == problem_at(4, :conflicting_date(3))
 }

@@ -35,6 +35,10 @@ Warning is Shown {
 
 // Returns a line for each version that was dropped or is undated, and then the warning, if any.
 pub fn Axis.report(self) -> List<LogLine> uses nothing {
+  claim result.size == @dropped.size + @undated.size + Int(@warning is not none)
+  claim every at, dropped in @dropped { result[at] == "{dropped}" }
+  claim if @warning is some(warning) { result[result.size - 1] == "warning: {warning}" }
+
   var lines = List<LogLine>()
   for dropped in @dropped { lines.push("{dropped}") }
   for version in @undated {
