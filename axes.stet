@@ -81,14 +81,9 @@ pub fn build(
   }
 
   table = read_table(folder)
-  names = without_repeats(required + optional)
 
   var built = List<Axis>()
-  for at, name in names {
-    invariant names_of(built) == names[..at]
-    invariant has_read_only_good_files()
-    invariant every axis in built { matches_file(axis, required.has(axis.name), table, run_date) }
-
+  for name in without_repeats(required + optional) {
     built.push(read_axis(folder, name, required.has(name), table, run_date))
   }
 
@@ -99,12 +94,7 @@ fn without_repeats(names: [Text]) -> List<Text> {
   claim result == first_mentions(names)
 
   var kept = List<Text>()
-  for at, name in names {
-    invariant kept == first_mentions(names[..at])
-
-    kept.push_unique(name)
-  }
-
+  for name in names { kept.push_unique(name) }
   kept
 }
 

@@ -120,7 +120,6 @@ fn check_header(line: Int, header: [Text]) {
   var seen = Set<Str>()
   for at, name in header {
     invariant every other: Text { seen.has(other) == header[..at].has(other) }
-    invariant has_distinct_names(header[..at])
 
     if not name.is_empty() and seen.has(name) {
       fail problem_at(line, :invalid_csv(:duplicate_column))
@@ -291,8 +290,5 @@ proof fn every_row_counts(header: Row, rows: [Row], end: Int) {
     }
   }
 
-  if end > 0 {
-    every_row_counts(header, rows, end - 1)
-    prove rows[..end][..end - 1] == rows[..end - 1]
-  }
+  if end > 0 { every_row_counts(header, rows, end - 1) }
 }

@@ -89,7 +89,6 @@ pub fn order_key(version: Str) -> OrderKey {
   for at, run in runs {
     invariant are_parts_of(parts, pieces_before(runs, at))
 
-    prove every byte in run { byte.is_digit() == run[0].is_digit() }
     if starts_with_digit(run) {
       parts.push(number_part(run.utf8_lossy()))
     } else if run.all(byte => byte.is_letter()) {

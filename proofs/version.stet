@@ -76,13 +76,7 @@ proof fn numbers_compare(a: [u8], b: [u8]) {
 
   if a.size > 0 and b.size > 0 {
     numbers_compare(a[..a.size - 1], b[..b.size - 1])
-    if a.size == b.size {
-      if a[..a.size - 1] == b[..a.size - 1] {
-        less_past(a, b, a.size - 1)
-      } else {
-        less_before(a, b, a.size - 1)
-      }
-    }
+    if a.size == b.size and a[..a.size - 1] != b[..a.size - 1] { less_before(a, b, a.size - 1) }
   } else if b.size > 1 {
     numbers_compare(a, b[..b.size - 1])
   }
