@@ -87,19 +87,32 @@ test "we'll still have a supported Python in 2030" {
     tmp/matrix demo/versions 2027-01-07 python mysql --optional postgres
 
 ## What's proved
-Whenever `build` returns:
-- You get just the axes that you asked for, and no required one is empty.
+The proofs run from the bytes of the files to what `build` returns.
+
+When you get a matrix:
+- Each name that you gave has just one axis, in the order that you first gave them. There are no others, and no required one is empty.
 - Every version in an axis is on a line of that axis's own file.
+- A version's end of life is the date in the row of end-of-life.csv that has just its axis and spelling. It has none if there's no such row.
 - Every version that isn't past its end of life is kept. Those with no date, and no others, are listed as undated.
 - Every version that's left out is in `dropped` with its date, which is on or before the run date.
 - A version past its end of life is kept only if its axis is required and has no other kind. It's then the newest, the only one kept, and named in the warning.
-- `versions` is in version order.
+- `versions`, `dropped` and `undated` run from oldest to newest. That order, with numbers of any length and each pre-release word, is written out in [version_order.stet](version_order.stet), which shares nothing with the code that sorts.
+- The table and each list that you named were read, and none was malformed.
 
-It's also proved that `build` reads no files but the table and the lists that you name, and the compiler checks that it uses nothing else, such as the clock. The parser of lists is proved to refuse only a line that's at fault, and to give that line's number.
+When you get a `Problem`, it's true of the file that it names, so good names and files are never refused:
+- A file that's called missing or unreadable couldn't be read, for that reason.
+- For a file that isn't UTF-8, the line is the first that isn't.
+- For a malformed list, the line is the first that's at fault, and the reason is true of it.
+- A table that's refused is malformed.
+
+`build` reads no files but the table and the lists that you name, and no path that it reads has a slash or a backslash. The compiler checks that it uses nothing else, such as the clock or a file's time. `report()` has a line for each dropped version and for the warning.
+
+The proofs rely on Stet's own libraries for how text splits into lines and CSV cells, what a date is, and reading a file. They're about calls that return, and don't rule out running out of memory, or two panics that only a bug here could cause.
 
 ## What's only tested
-- The proofs take two things as given: finding a version's date in the table, and which of two versions is the newer.
-- That good files are accepted, and that missing, unreadable and malformed ones are reported with the right path, line and reason.
+- The line and the reason that are given for a malformed table.
+- Which problem is reported when several files have one, and that an empty name or one with a control character is refused.
 - That the same files and run date give the same result, whatever the order of their lines. Every mix of five versions' dates is compared with a plain model, in two orders.
-- The order of the axes, of `dropped`, and the wording of messages.
+- That a link out of the folder isn't followed.
+- The wording of messages, the report's lines on undated versions, the fakes and the demo.
 - Size. There's no limit, and the demo is run on a list of 200,000 versions.

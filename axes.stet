@@ -72,7 +72,7 @@ pub fn build(
   }
 
   // There's no matrix if a file is missing, unreadable or malformed.
-  claim if succeeds { has_read_only_good_files() }
+  claim if succeeds { every_file_was_good() }
 
   // Good files always give a matrix, since a problem is true of the file that it names.
   claim if fails problem {
@@ -99,7 +99,7 @@ fn without_repeats(names: [Text]) -> List<Text> {
 }
 
 fn read_table(folder: grants.Readable) -> Table {
-  claim if succeeds { matches_table_file(result) and has_read_only_good_files() }
+  claim if succeeds { matches_table_file(result) and every_file_was_good() }
   claim if fails problem { is_table_fault(problem) }
 
   dates.parse(read_text(folder, table_path))
@@ -117,7 +117,7 @@ fn read_axis(
   }
 
   claim if succeeds and is_required { not result.versions.is_empty() }
-  claim if succeeds { has_read_only_good_files() }
+  claim if succeeds { every_file_was_good() }
   claim if fails problem { is_list_fault(problem, name, is_required) }
 
   path = list_path(name)
@@ -154,6 +154,8 @@ fn first_line_not_utf8(contents: [u8]) -> Int {
   at + 1
 }
 
+// The rules, for claims.
+
 spec fn names_of(matrix: [Axis]) -> [Text] { matrix.map(axis => axis.name) }
 
 // The names in their order, without any that was given earlier.
@@ -187,7 +189,7 @@ spec fn matches_file(axis: Axis, is_required: Bool, table: Table, run_date: time
   }
 }
 
-spec fn has_read_only_good_files() -> Bool {
+spec fn every_file_was_good() -> Bool {
   grants.Readable.read never failed
     and read_text never failed
     and every read_text(_, path) returned text {
