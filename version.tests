@@ -58,6 +58,11 @@ test "any other suffix comes after its release, and before the next" {
   expect_ascending("17 17-alpine 17-Bookworm 17-slim 17.0")
 }
 
+test "a build comes right after its release" {
+  expect_ascending("21-ea+9 21-ea+35 21 21+9 21+35 21.0.1+12 21.0.2 21.0.2+13 22+36")
+  expect_ascending("1.8.0_392-rc1 1.8.0_392 1.8.0_392+b08 1.8.0_402")
+}
+
 test "a leading v is ignored" { expect_ascending("v8 9 V10 18 v20") }
 
 test "names come after numbered versions" {
