@@ -17,13 +17,13 @@ const pre_release_words: List<Text> = [
 pub type OrderKey { is_name: Bool, parts: List<Part>, spelling: Text }
 OrderKey is Ordered
 
-// A run of digits or of letters. A number's weight is its count of digits, so that numbers of any
-// size are compared by value. A pre-release word's weight is its stage.
+// A run of digits or of letters, or the + before a build. A number's weight is its count of digits,
+// so that numbers of any size are compared by value. A pre-release word's weight is its stage.
 type Part { rank: Int, weight: Int = 0, text: Text = "" }
 Part is Ordered
 
-// The cases are in the order that gives 3.13rc1 < 3.13 < 3.13t < 3.13.1.
-type Rank = pre_release | end | word | number
+// The cases are in the order that gives 3.13rc1 < 3.13 < 3.13+5 < 3.13t < 3.13.1.
+type Rank = pre_release | end | build | word | number
 
 // Anything else on a line, such as a range, a quote or a second version, would end up in the matrix
 // as a version that doesn't exist.
@@ -94,6 +94,8 @@ pub fn order_key(version: Str) -> OrderKey {
     } else if run.all(byte => byte.is_letter()) {
       is_numbered = runs.get(at + 1) is some(next) and starts_with_digit(next)
       parts.push(word_part(run.utf8_lossy(), is_first: at == 0, is_numbered: is_numbered))
+    } else if run.has('+') {
+      parts.push(Part { rank: Int(Rank.build) })
     }
   }
 

@@ -34,7 +34,7 @@ test "a pre-release comes before its release" {
 test "every pre-release word is at its stage, in any case and after any separator" {
   stages = "dev snapshot ea a alpha b beta pre preview rc"
   words = each(copy stages, stages.upper_ascii()).words().map(word => copy word)
-  separator = each("", ".", "-", "_", "+")
+  separator = each("", ".", "-", "_")
 
   // An earlier stage comes first even if its number is higher.
   pre_releases = words.flat_map(word => ["2.0{separator}{word}1", "2.0{separator}{word}10"])
@@ -61,6 +61,11 @@ test "any other suffix comes after its release, and before the next" {
 test "a build comes right after its release" {
   expect_ascending("21-ea+9 21-ea+35 21 21+9 21+35 21.0.1+12 21.0.2 21.0.2+13 22+36")
   expect_ascending("1.8.0_392-rc1 1.8.0_392 1.8.0_392+b08 1.8.0_402")
+}
+
+test "a word in a build doesn't make a pre-release" {
+  word = each("dev", "snapshot", "ea", "a", "alpha", "b", "beta", "pre", "preview", "rc")
+  expect_ascending("2.0 2.0+{word}1 2.0+{word}10 2.0.1")
 }
 
 test "a leading v is ignored" { expect_ascending("v8 9 V10 18 v20") }

@@ -2,7 +2,7 @@
 // order_key, so that one slip can't change both.
 
 // 3.10rc1 is number(3), number(10), pre_release(9), number(1) and end.
-pub spec type Piece = pre_release(Int) | end | word(List<u8>) | number(Int)
+pub spec type Piece = pre_release(Int) | end | build | word(List<u8>) | number(Int)
 
 pub spec fn is_ascending(versions: [Text]) -> Bool {
   every later in 0..versions.size {
@@ -33,7 +33,8 @@ pub spec fn are_earlier(a: [Piece], b: [Piece]) -> Bool {
 pub spec fn is_earlier(a: Piece, b: Piece) -> Bool {
   match a {
     :pre_release(stage) => if b is :pre_release(other) { stage < other } else { true }
-    :end => b is :word(_) | :number(_)
+    :end => b is :build | :word(_) | :number(_)
+    :build => b is :word(_) | :number(_)
     :word(letters) => if b is :word(other) { letters.less(other) } else { b is :number(_) }
     :number(value) => b is :number(other) and value < other
   }
@@ -64,6 +65,7 @@ pub spec fn pieces_before(runs: [List<u8>], end: Int) -> [Piece] {
   earlier = pieces_before(runs, end - 1)
   run = runs[end - 1]
   if has_digit_at(run, 0) { return earlier + [Piece.number(value_of_digits(run, 10))] }
+  if run.has('+') { return earlier + [Piece.build] }
   if not (every byte in run { byte.is_letter() }) { return earlier }
   earlier + [word_piece(run, end == 1, end < runs.size and has_digit_at(runs[end], 0))]
 }

@@ -18,8 +18,9 @@ spec fn is_part_of(part: Part, piece: Piece) -> Bool {
   match piece {
     :pre_release(stage) => part.rank == 0 and part.weight == stage and part.text == ""
     :end => part.rank == 1 and part.weight == 0 and part.text == ""
-    :word(letters) => part.rank == 2 and part.weight == 0 and part.text == letters
-    :number(value) => part.rank == 3
+    :build => part.rank == 2 and part.weight == 0 and part.text == ""
+    :word(letters) => part.rank == 3 and part.weight == 0 and part.text == letters
+    :number(value) => part.rank == 4
       and part.weight == part.text.size
       and is_plain_number(part.text)
       and value_of_digits(part.text, 10) == value
