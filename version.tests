@@ -58,6 +58,11 @@ test "any other suffix comes after its release, and before the next" {
   expect_ascending("17 17-alpine 17-Bookworm 17-slim 17.0")
 }
 
+test "a pre-release comes before its release, even if just one of them ends in zero" {
+  expect_ascending("3.13 3.14.0a1 3.14b1 3.14.0-beta.2 3.14.0rc1 3.14 3.14.1rc1")
+  expect_ascending("24 25.0.0-ea 25 25.0.1")
+}
+
 test "a build comes right after its release" {
   expect_ascending("21-ea+9 21-ea+35 21 21+9 21+35 21.0.1+12 21.0.2 21.0.2+13 22+36")
   expect_ascending("1.8.0_392-rc1 1.8.0_392 1.8.0_392+b08 1.8.0_402")
