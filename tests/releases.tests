@@ -24,10 +24,12 @@ const stages: List<List<Text>> = [
 // A build of a release is still that release.
 const builds: List<Text> = ["", "+1", "+35", "+b08", "+a1b2c3", "+dev", "+ubuntu.22"]
 
-// The ways to write a release's numbers.
+// The ways to write a release's numbers, with and without the zeros at their end.
 fn written(major: Int, minor: Int, patch: Int) -> List<Text> {
-  if patch > 0 { return ["{major}.{minor}.{patch}"] }
-  if minor > 0 { ["{major}.{minor}"] } else { ["{major}"] }
+  var ways: List<Text> = ["{major}.{minor}.{patch}.0", "{major}.{minor}.{patch}"]
+  if patch == 0 { ways.push("{major}.{minor}") }
+  if patch == 0 and minor == 0 { ways.push("{major}") }
+  ways
 }
 
 // Each release from the oldest, as a list of its spellings.
