@@ -18,9 +18,10 @@
 - A version is made of ASCII letters, digits and `. - _ +`, and begins and ends with a letter or a digit.
 - The words that mark a pre-release are, from the earliest, dev, snapshot, ea, a, alpha, b, beta, pre, preview and rc, in any case. `a` and `b` only count if a digit comes right after them, so 1.1.1a comes after 1.1.1.
 - A version that begins with a name, such as pypy3.10 or stable, counts as newer than any numbered one, and names are in alphabetical order. The name is its first word, even if that's beta or dev, and what follows is compared as in any version.
-- Any other word after a number comes after that release and before the next, and such words are in alphabetical order. No zero is filled in, so 3.14 comes before 3.14.0rc1 and 3.14.0.
+- Any other word after a number comes after that release and before the next, and such words are in alphabetical order.
+- Zeros at the end of a release's numbers don't count, so 3.14.0rc1 comes before 3.14.
 - A `+` begins a build, which comes right after its release, so the order is 21, 21+9, 21+35, 21.0.1. A word in a build doesn't make its release a pre-release.
-- Two spellings of one number, such as 3.9 and 3.09, are different versions, and are ordered as text.
+- Two spellings of one number, such as 3.9, 3.09 and 3.9.0, are different versions, and are ordered as text.
 - A version that's twice in a list is malformed. A version may have two rows in the table only if their dates agree.
 - A date is written as YYYY-MM-DD, and can't be blank. A version with no date has no row.
 - The table has to exist, even if it only has its header. All of its rows are checked, including those of other axes, but a list is only read if it's asked for.

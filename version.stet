@@ -4,7 +4,7 @@ part proofs/version
 
 import ./version_order {
   Piece, are_earlier, is_ascending, is_earlier, is_name, is_no_newer, is_older, pieces_before,
-  pieces_of, runs_of, word_piece,
+  pieces_of, runs_of, without_last_zeros, word_piece,
 }
 
 // From the earliest stage of a release to the latest.
@@ -24,6 +24,8 @@ Part is Ordered
 
 // The cases are in the order that gives 3.13rc1 < 3.13 < 3.13+5 < 3.13t < 3.13.1.
 type Rank = pre_release | end | build | word | number
+
+const zero = Part { rank: Int(Rank.number) }
 
 // Anything else on a line, such as a range, a quote or a second version, would end up in the matrix
 // as a version that doesn't exist.
@@ -93,14 +95,34 @@ pub fn order_key(version: Str) -> OrderKey {
       parts.push(number_part(run.utf8_lossy()))
     } else if run.all(byte => byte.is_letter()) {
       is_numbered = runs.get(at + 1) is some(next) and starts_with_digit(next)
+      drop_last_zeros(edit parts)
       parts.push(word_part(run.utf8_lossy(), is_first: at == 0, is_numbered: is_numbered))
     } else if run.has('+') {
+      drop_last_zeros(edit parts)
       parts.push(Part { rank: Int(Rank.build) })
     }
   }
 
+  drop_last_zeros(edit parts)
   parts.push(Part { rank: Int(Rank.end) })
   OrderKey { is_name: not starts_with_digit(bare), parts, spelling: version }
+}
+
+// 3.14.0 is the release that 3.14 is, so what follows either has to be at the same place in its
+// key.
+fn drop_last_zeros(edit parts: List<Part>) {
+  claim every pieces: List<Piece> {
+    if are_parts_of(old parts, pieces) { are_parts_of(parts, without_last_zeros(pieces)) }
+  } by {
+    last_zeros_match(old parts, pieces, parts.size)
+  }
+
+  while parts.last() == zero {
+    invariant parts.size <= (old parts).size and parts == (old parts)[..parts.size]
+    invariant every at in parts.size..(old parts).size { (old parts)[at] == zero }
+
+    _ = parts.pop()
+  }
 }
 
 fn without_leading_v(version: Str) -> Str {

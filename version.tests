@@ -47,7 +47,7 @@ test "only a and b need a number right after them to mark a pre-release" {
 
 test "a word that only resembles a pre-release word isn't one" {
   word = each("c", "de", "devel", "e", "m", "nightly", "post", "prerelease", "r", "snap")
-  expect_ascending("2.0 2.0-{word} 2.0-{word}1 2.0.0")
+  expect_ascending("2.0 2.0-{word} 2.0-{word}1 2.0.1")
 }
 
 test "any other suffix comes after its release, and before the next" {
@@ -55,7 +55,7 @@ test "any other suffix comes after its release, and before the next" {
   expect_ascending("1.1.1 1.1.1a 1.1.1b 1.1.1w 3.0")
   expect_ascending("8 8u92 8u392 11")
   expect_ascending("2008 2008R2 2012")
-  expect_ascending("17 17-alpine 17-Bookworm 17-slim 17.0")
+  expect_ascending("17 17.0 17-alpine 17.0-Bookworm 17-slim 17.0.1")
 }
 
 test "a pre-release comes before its release, even if just one of them ends in zero" {

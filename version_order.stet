@@ -44,7 +44,7 @@ pub spec fn is_name(version: [u8]) -> Bool { not has_digit_at(bare(version), 0) 
 
 pub spec fn pieces_of(version: [u8]) -> [Piece] {
   runs = runs_of(version)
-  pieces_before(runs, runs.size) + [Piece.end]
+  without_last_zeros(pieces_before(runs, runs.size)) + [Piece.end]
 }
 
 // The runs of digits, of letters and of anything else.
@@ -65,9 +65,19 @@ pub spec fn pieces_before(runs: [List<u8>], end: Int) -> [Piece] {
   earlier = pieces_before(runs, end - 1)
   run = runs[end - 1]
   if has_digit_at(run, 0) { return earlier + [Piece.number(value_of_digits(run, 10))] }
-  if run.has('+') { return earlier + [Piece.build] }
+  if run.has('+') { return without_last_zeros(earlier) + [Piece.build] }
   if not (every byte in run { byte.is_letter() }) { return earlier }
-  earlier + [word_piece(run, end == 1, end < runs.size and has_digit_at(runs[end], 0))]
+  without_last_zeros(earlier)
+    + [word_piece(run, end == 1, end < runs.size and has_digit_at(runs[end], 0))]
+}
+
+// A zero only counts if another number follows it, so 3.14.0rc1 has the pieces of 3.14rc1.
+pub spec fn without_last_zeros(pieces: [Piece]) -> [Piece] {
+  if pieces.last() == Piece.number(0) {
+    without_last_zeros(pieces[..pieces.size - 1])
+  } else {
+    pieces
+  }
 }
 
 pub spec fn word_piece(word: [u8], is_first: Bool, is_numbered: Bool) -> Piece {

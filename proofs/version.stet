@@ -36,6 +36,20 @@ spec fn is_plain_number(text: [u8]) -> Bool {
   are_digits(text) and (text.is_empty() or text[0] != '0')
 }
 
+// If the parts from `end` on are the last zeros, then so are the pieces from there on.
+proof fn last_zeros_match(parts: [Part], pieces: [Piece], end: Int) {
+  require are_parts_of(parts, pieces), 0 <= end <= parts.size
+  require parts[..end].last() != zero, every at in end..parts.size { parts[at] == zero }
+  decreases parts.size
+  claim without_last_zeros(pieces) == pieces[..end]
+
+  if end < parts.size {
+    last_zeros_match(parts[..parts.size - 1], pieces[..pieces.size - 1], end)
+  } else if pieces.last() is some(:number(_)) {
+    numbers_compare("", parts[end - 1].text)
+  }
+}
+
 proof fn keys_compare(a: OrderKey, b: OrderKey, a_version: [u8], b_version: [u8]) {
   require is_key_of(a, a_version), is_key_of(b, b_version)
   claim (a < b) == is_older(a_version, b_version)
