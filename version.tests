@@ -63,6 +63,19 @@ test "a pre-release comes before its release, even if just one of them ends in z
   expect_ascending("24 25.0.0-ea 25 25.0.1")
 }
 
+test "pre-releases are in order as their own projects write them" {
+  expect_ascending(
+    each(
+      "3.0.0-M1 3.0.0-M3 3.0.0-RC1 3.0.0",
+      "6.0.0.Beta3 6.0.0.CR2 6.0.0",
+      "1.75.0-nightly 1.75.0-beta.1 1.75.0",
+      "15.0.0-canary.9 15.0.0-rc.1 15.0.0",
+      "3.14.0-beta.1 3.14.0b2 3.14.0-beta.3",
+      "1.0-a.3 1.0-b.2 1.0",
+    )
+  )
+}
+
 test "a build comes right after its release" {
   expect_ascending("21-ea+9 21-ea+35 21 21+9 21+35 21.0.1+12 21.0.2 21.0.2+13 22+36")
   expect_ascending("1.8.0_392-rc1 1.8.0_392 1.8.0_392+b08 1.8.0_402")
