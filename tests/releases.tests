@@ -13,10 +13,17 @@ const numbers: List<Int> = [0, 2, 10]
 // The stages of one release from the earliest, each with the ways that projects write it.
 const stages: List<List<Text>> = [
   [".dev1", "-dev.1"],
-  ["a2", "-alpha.2"],
-  ["b1", "-beta.1"],
-  ["rc2", "-rc.2", ".RC2"],
-  ["rc10", "-rc.10"],
+  ["-SNAPSHOT", "-nightly", "-canary.3"],
+  ["a1", "-a.1", "-alpha.1", ".Alpha1"],
+  ["a2", "-a.2", "-alpha.2", ".Alpha2"],
+  ["b1", "-b.1", "-beta.1", ".Beta1"],
+  ["b2", "-b.2", "-beta.2", ".Beta2"],
+  ["-M1", ".M1", "-milestone-1"],
+  ["-M2", ".M2", "-milestone-2"],
+  [".pre1", "-preview.1"],
+  [".pre2", "-preview.2"],
+  ["rc2", "-rc.2", ".RC2", ".CR2"],
+  ["rc10", "-rc.10", ".CR10"],
   [""],
   [".post1"],
 ]
