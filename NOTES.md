@@ -16,7 +16,7 @@
 
 ## Other rules
 - A version is made of ASCII letters, digits and `. - _ +`, and begins and ends with a letter or a digit.
-- The words that mark a pre-release are, from the earliest, dev, snapshot, ea, a, alpha, b, beta, pre, preview and rc, in any case. `a` and `b` only count if a digit comes right after them, so 1.1.1a comes after 1.1.1.
+- The stages before a release are, from the earliest: dev; snapshot, nightly or canary; ea; alpha or a; beta or b; milestone or m; preview or pre; and rc or cr. They may be in any case. A lone letter only counts if it's numbered, as in 1.0b2 or 1.0-b.2, so 1.1.1a and 1.1.1a-2 come after 1.1.1.
 - A version that begins with a name, such as pypy3.10 or stable, counts as newer than any numbered one, and names are in alphabetical order. The name is its first word, even if that's beta or dev, and what follows is compared as in any version.
 - Any other word after a number comes after that release and before the next, and such words are in alphabetical order.
 - Zeros at the end of a release's numbers don't count, so 3.14.0rc1 comes before 3.14.

@@ -7,9 +7,16 @@ import ./version_order {
   pieces_of, runs_of, without_last_zeros, word_piece,
 }
 
-// From the earliest stage of a release to the latest.
-const pre_release_words: List<Text> = [
-  "dev", "snapshot", "ea", "a", "alpha", "b", "beta", "pre", "preview", "rc",
+// The words for each stage before a release, from the earliest stage to the latest.
+const stages: List<List<Text>> = [
+  ["dev"],
+  ["snapshot", "nightly", "canary"],
+  ["ea"],
+  ["alpha", "a"],
+  ["beta", "b"],
+  ["milestone", "m"],
+  ["preview", "pre"],
+  ["rc", "cr"],
 ]
 
 // Versions are ordered by these fields, from first to last. A name such as "nightly" comes after
@@ -94,7 +101,8 @@ pub fn order_key(version: Str) -> OrderKey {
     if starts_with_digit(run) {
       parts.push(number_part(run.utf8_lossy()))
     } else if run.all(byte => byte.is_letter()) {
-      is_numbered = runs.get(at + 1) is some(next) and starts_with_digit(next)
+      is_numbered = is_number_at(runs, at + 1)
+        or (not is_number_at(runs, at - 1) and is_number_at(runs, at + 2) and runs[at + 1] == ".")
       drop_last_zeros(edit parts)
       parts.push(word_part(run.utf8_lossy(), is_first: at == 0, is_numbered: is_numbered))
     } else if run.has('+') {
@@ -129,6 +137,10 @@ fn without_leading_v(version: Str) -> Str {
   if version.strip_prefix("v") is some(rest) and starts_with_digit(rest) { rest } else { version }
 }
 
+fn is_number_at(runs: [[u8]], at: Int) -> Bool {
+  runs.get(at) is some(run) and starts_with_digit(run)
+}
+
 fn starts_with_digit(text: [u8]) -> Bool { text.first() is some(byte) and byte.is_digit() }
 
 fn number_part(digits: Str) -> Part {
@@ -140,13 +152,13 @@ fn number_part(digits: Str) -> Part {
 }
 
 // A word that begins a version is a name, as Dart's beta and dev are. A lone letter only marks a
-// pre-release if a number follows it. Python's 3.14.0a1 comes before 3.14.0, but OpenSSL's 1.1.1a
-// comes after 1.1.1.
+// pre-release if it's numbered, as in 3.14.0a1 or 1.0-b.2. OpenSSL's 1.1.1a comes after 1.1.1, and
+// so does a package of it such as 1.1.1a-2.
 fn word_part(word: Str, is_first: Bool, is_numbered: Bool) -> Part {
   claim is_part_of(result, word_piece(word, is_first, is_numbered))
 
   can_be_stage = not is_first and (word.size > 1 or is_numbered)
-  if can_be_stage and pre_release_words.find(word) is some(stage) {
+  if can_be_stage and stages.find_where(words => words.has(word)) is some(stage) {
     Part { rank: Int(Rank.pre_release), weight: stage }
   } else {
     Part { rank: Int(Rank.word), text: word }

@@ -32,8 +32,13 @@ test "a pre-release comes before its release" {
 }
 
 test "every pre-release word is at its stage, in any case and after any separator" {
-  stages = "dev snapshot ea a alpha b beta pre preview rc"
-  words = each(copy stages, stages.upper_ascii()).words().map(word => copy word)
+  in_order = each(
+    "dev snapshot ea alpha beta milestone preview rc",
+    "dev nightly ea a b m pre cr",
+    "dev canary ea a beta m preview cr",
+  )
+
+  words = each(copy in_order, in_order.upper_ascii()).words().map(word => copy word)
   separator = each("", ".", "-", "_")
 
   // An earlier stage comes first even if its number is higher.
@@ -41,12 +46,16 @@ test "every pre-release word is at its stage, in any case and after any separato
   expect_ascending("1.9 {pre_releases.join(" ")} 2.0")
 }
 
-test "only a and b need a number right after them to mark a pre-release" {
-  expect_ascending("2-dev 2-snapshot 2-ea 2-alpha 2-beta 2-pre 2-preview 2-rc 2 2-a 2-b 2-b.1")
+test "only a lone letter needs a number to mark a pre-release" {
+  expect_ascending("2-dev 2-snapshot 2-ea 2-alpha 2-beta 2-pre 2-preview 2-rc 2 2-a 2-b 2-m")
+
+  letter = each("a", "b", "m")
+  expect_ascending("2{letter}1 2-{letter}2 2-{letter}.3 2.{letter}.4 2")
+  expect_ascending("2 2{letter} 2-{letter}+1 2-{letter}.x 2{letter}-1 2{letter}.2 2-{letter}-3")
 }
 
 test "a word that only resembles a pre-release word isn't one" {
-  word = each("c", "de", "devel", "e", "m", "nightly", "post", "prerelease", "r", "snap")
+  word = each("c", "de", "devel", "e", "mile", "night", "post", "prerelease", "r", "snap")
   expect_ascending("2.0 2.0-{word} 2.0-{word}1 2.0.1")
 }
 

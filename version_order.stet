@@ -1,7 +1,7 @@
 // The order of versions as README.md and NOTES.md give it, for claims. It shares nothing with
 // order_key, so that one slip can't change both.
 
-// 3.10rc1 is number(3), number(10), pre_release(9), number(1) and end.
+// 3.10rc1 is number(3), number(10), pre_release(7), number(1) and end.
 pub spec type Piece = pre_release(Int) | end | build | word(List<u8>) | number(Int)
 
 pub spec fn is_ascending(versions: [Text]) -> Bool {
@@ -67,8 +67,16 @@ pub spec fn pieces_before(runs: [List<u8>], end: Int) -> [Piece] {
   if has_digit_at(run, 0) { return earlier + [Piece.number(value_of_digits(run, 10))] }
   if run.has('+') { return without_last_zeros(earlier) + [Piece.build] }
   if not (every byte in run { byte.is_letter() }) { return earlier }
-  without_last_zeros(earlier)
-    + [word_piece(run, end == 1, end < runs.size and has_digit_at(runs[end], 0))]
+  without_last_zeros(earlier) + [word_piece(run, end == 1, has_own_number(runs, end - 1))]
+}
+
+// A number comes right after the word, or else after a dot, if none comes right before the word.
+spec fn has_own_number(runs: [List<u8>], at: Int) -> Bool {
+  if not (0 <= at < runs.size - 1) { return false }
+  if runs[at + 1] != "." { return has_digit_at(runs[at + 1], 0) }
+
+  follows_number = at > 0 and has_digit_at(runs[at - 1], 0)
+  not follows_number and at + 2 < runs.size and has_digit_at(runs[at + 2], 0)
 }
 
 // A zero only counts if another number follows it, so 3.14.0rc1 has the pieces of 3.14rc1.
@@ -84,15 +92,16 @@ pub spec fn word_piece(word: [u8], is_first: Bool, is_numbered: Bool) -> Piece {
   if is_first { return :word(word) }
   match word {
     "dev" => :pre_release(0)
-    "snapshot" => :pre_release(1)
+    "snapshot" | "nightly" | "canary" => :pre_release(1)
     "ea" => :pre_release(2)
+    "alpha" => :pre_release(3)
     "a" if is_numbered => :pre_release(3)
-    "alpha" => :pre_release(4)
-    "b" if is_numbered => :pre_release(5)
-    "beta" => :pre_release(6)
-    "pre" => :pre_release(7)
-    "preview" => :pre_release(8)
-    "rc" => :pre_release(9)
+    "beta" => :pre_release(4)
+    "b" if is_numbered => :pre_release(4)
+    "milestone" => :pre_release(5)
+    "m" if is_numbered => :pre_release(5)
+    "pre" | "preview" => :pre_release(6)
+    "cr" | "rc" => :pre_release(7)
     else => :word(word)
   }
 }
