@@ -92,6 +92,19 @@ test "a malformed row is reported, whichever axis it's for" {
     == Problem { path: "end-of-life.csv", line: 2, reason: :invalid_date("soon") }
 }
 
+test "a row whose axis was pasted with a no-break space is reported" {
+  Fs.write_file("end-of-life.csv", "axis,version,end_of_life\npython\u{a0},3.9,2025-10-31\n")
+  expect problem_with(["python"])
+    == Problem { path: "end-of-life.csv", line: 2, reason: :invalid_axis_name("python\u{a0}") }
+}
+
+test "a name that no row could have is refused, since a cell's spaces are trimmed" {
+  name = each("go ", " go")
+  Fs.write_file("{name}.txt", "1.20\n")
+  Fs.write_file("end-of-life.csv", "axis,version,end_of_life\n{name},1.20,2024-02-06\n")
+  expect problem_with([name]).reason == :invalid_axis_name(name)
+}
+
 test "bytes that aren't UTF-8 are reported with their line" {
   path = each("python.txt", "end-of-life.csv")
   Fs.write_file(path, concat(["# caf\u{e9}\n\n# caf", [u8(0xe9)], "\n"]))
