@@ -1,3 +1,5 @@
+import unicode
+
 with Fs, Disk, FileInfo, FileControl = sample_disk(".")
 
 const today = time.Date { year: 2027, month: 1, day: 7 }
@@ -96,6 +98,26 @@ test "a row whose axis was pasted with a no-break space is reported" {
   Fs.write_file("end-of-life.csv", "axis,version,end_of_life\npython\u{a0},3.9,2025-10-31\n")
   expect problem_with(["python"])
     == Problem { path: "end-of-life.csv", line: 2, reason: :invalid_axis_name("python\u{a0}") }
+}
+
+test "a row that looks right drops its version or is reported, whatever is hidden in it" {
+  hidden = List
+    .filled_by(0x10000, code => code)
+    .filter_map(code => Char.of(u32(code)))
+    .filter(char => Int(char) > 0x7f and (char.is_space() or unicode.is_default_ignorable(char)))
+  expect hidden.has('\u{a0}') and hidden.has('\u{200b}') and hidden.has('\u{202a}')
+
+  row = "python,3.9,2025-10-31"
+  at = each(0..=row.size)
+  for char in hidden {
+    Fs.write_file("end-of-life.csv", "axis,version,end_of_life\n{row[..at]}{char}{row[at..]}\n")
+    matrix = built(["python"]) catch problem {
+      expect problem.path == "end-of-life.csv" and problem.line == 2
+      continue
+    }
+
+    expect not matrix[0].versions.has("3.9")
+  }
 }
 
 test "a name that no row could have is refused, since a cell's spaces are trimmed" {
