@@ -27,7 +27,7 @@
 - The table has to exist, even if it only has its header. All of its rows are checked, including those of other axes, but a list is only read if it's asked for.
 - The table's blank lines and rows are skipped. Each other row has as many cells as the header, and no two columns have the same name, though any number may have none. The quotes around a cell come right beside its commas.
 - A required axis whose list has no versions is malformed, at line 1. An optional axis's list may have none, but has to exist.
-- Files are UTF-8, may begin with a byte-order mark, and end their lines with LF or CR LF. Spaces around a version or a cell are ignored.
+- Files are UTF-8, may begin with a byte-order mark, and end their lines with LF or CR LF. Plain spaces and tabs around a version or a cell are ignored.
 - Only the first problem is reported. The table is read first, and then the lists.
 - Required axes come before optional ones. A name that's given twice makes one axis, which is required if either is.
-- An axis's name can't be empty, or have a slash, a backslash or an ASCII control character. A link that leads out of the folder isn't followed.
+- An axis's name can't be empty, begin or end with a space, or have a slash, a backslash, an ASCII control character or one that can't be seen, such as a no-break space. That goes for a row's axis too. A link that leads out of the folder isn't followed.

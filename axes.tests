@@ -100,7 +100,7 @@ test "a row whose axis was pasted with a no-break space is reported" {
     == Problem { path: "end-of-life.csv", line: 2, reason: :invalid_axis_name("python\u{a0}") }
 }
 
-test "a row that looks right drops its version or is reported, whatever is hidden in it" {
+test "a row that only looks right is reported, whatever is hidden in it" {
   hidden = List
     .filled_by(0x10000, code => code)
     .filter_map(code => Char.of(u32(code)))
@@ -111,12 +111,8 @@ test "a row that looks right drops its version or is reported, whatever is hidde
   at = each(0..=row.size)
   for char in hidden {
     Fs.write_file("end-of-life.csv", "axis,version,end_of_life\n{row[..at]}{char}{row[at..]}\n")
-    matrix = built(["python"]) catch problem {
-      expect problem.path == "end-of-life.csv" and problem.line == 2
-      continue
-    }
-
-    expect not matrix[0].versions.has("3.9")
+    problem = problem_with(["python"])
+    expect problem.path == "end-of-life.csv" and problem.line == 2
   }
 }
 

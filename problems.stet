@@ -2,6 +2,7 @@
 
 import csv
 import system
+import ./layout { is_hidden }
 
 // The path is relative to the folder that the caller passed, and lines count from 1. There's no
 // line if the file couldn't be read at all.
@@ -37,14 +38,20 @@ Reason is Shown {
       :unreadable(cause) => "the file can't be read: {cause}"
       :not_utf8 => "the text isn't UTF-8"
       :lone_carriage_return => "a line has to end with LF or CR LF, and not with CR alone"
-      :invalid_axis_name(text) => "expected an axis name, but found {text}"
-      :invalid_version(text) => "expected a version, but found {text}"
+      :invalid_axis_name(text) => "expected an axis name, {but_found(text)}"
+      :invalid_version(text) => "expected a version, {but_found(text)}"
       :repeated_version(version, first_line) => "version {version} is already on line {first_line}"
       :no_versions => "the axis is required, but its file lists no versions"
       :invalid_csv(kind) => "invalid CSV: {kind.message()}"
       :missing_column(name) => "the header has no column named {name}"
-      :invalid_date(text) => "expected a date such as 2027-10-31, but found {text}"
+      :invalid_date(text) => "expected a date such as 2027-10-31, {but_found(text)}"
       :conflicting_date(first_line) => "this version has a different date on line {first_line}"
     }
   }
+}
+
+// Names a character that can't be seen, since the text would otherwise look right.
+fn but_found(text: Str) -> LogLine {
+  char = text.char_list().first_where(is_hidden) else return "but found {text}"
+  "but found {text}, which has the character U+{Int(char).hex(4).upper_ascii()}"
 }
