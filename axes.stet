@@ -15,6 +15,7 @@ must be proved
 must only panic explicitly
 
 import grants
+import system
 import time
 import ./dates { Table }
 import ./layout { is_axis_name, is_valid_axis_name, list_path, table_path }
@@ -44,6 +45,9 @@ pub fn build(
 
   // It has no other way to the folder, so nothing like a file's time can change the result.
   claim never uses files except [grants.Readable.read]
+
+  // It sets no limit of its own, which would make a large file count as unreadable.
+  claim before grants.Readable.read(_, _, max_bytes) { max_bytes == system.no_limit }
 
   // No name leads it into another folder.
   claim before grants.Readable.read(_, path, _) { not path.has('/') and not path.has('\\') }

@@ -37,16 +37,18 @@ Warning is Shown {
 pub fn Axis.report(self) -> List<LogLine> uses nothing {
   claim result.size == @dropped.size + @undated.size + Int(@warning is not none)
   claim every at, dropped in @dropped { result[at] == "{dropped}" }
+  claim every at, version in @undated { result[@dropped.size + at] == undated_line(@name, version) }
   claim if @warning is some(warning) { result[result.size - 1] == "warning: {warning}" }
 
   var lines = List<LogLine>()
   for dropped in @dropped { lines.push("{dropped}") }
-  for version in @undated {
-    lines.push("kept {@name} {version}: it has no end-of-life date")
-  }
-
+  for version in @undated { lines.push(undated_line(@name, version)) }
   if @warning is some(warning) { lines.push("warning: {warning}") }
   lines
+}
+
+fn undated_line(axis: Str, version: Str) -> LogLine {
+  "kept {axis} {version}: it has no end-of-life date"
 }
 
 // `listed` may be in any order.
