@@ -125,12 +125,7 @@ fn drop_last_zeros(edit parts: List<Part>) {
     last_zeros_match(old parts, pieces, parts.size)
   }
 
-  while parts.last() == zero {
-    invariant parts.size <= (old parts).size and parts == (old parts)[..parts.size]
-    invariant every at in parts.size..(old parts).size { (old parts)[at] == zero }
-
-    _ = parts.pop()
-  }
+  while parts.last() == zero { _ = parts.pop() }
 }
 
 fn without_leading_v(version: Str) -> Str {
