@@ -4,6 +4,10 @@
 - **Is every axis that a caller names required?** The spec speaks both of "the axes they need" and of a "required axis". A caller's names are required, unless it passes them as `optional`. An optional axis keeps nothing past its end of life, so it may come back empty.
 - **Does a row for 3.9 give 3.9.18 its date?** No. A row is for one spelling of one version, so 3.9.18 is kept and listed as undated. A wrong guess would drop a version that's still supported.
 - **What line does a missing file have?** None. A file that's missing or can't be read is reported with its path alone.
+- **Should a row that nearly matches be reported?** It isn't. With a row for `Python` or `v3.9`, python.txt's 3.9 is kept past its end of life, and is only listed as undated. Refusing such a row would catch the typo, but also a table that means both spellings.
+- **Is pypy3.9 newer than 3.13?** Yes, since names come last. So if both have ended, a required axis keeps pypy3.9. It could keep the newest numbered version instead, but then not `stable`.
+- **Does every suffix after a hyphen mark a pre-release, as in SemVer?** No, only the words below. So 19.0.0-next.1 comes after 19.0.0, as 17-alpine comes after 17. A hyphen between numbers counts as a dot, as in R, so 1.2-5 comes after 1.2.1, though Debian has it before.
+- **May two ignored columns share a name?** No, the table is refused at its header. It could be accepted, since no date would be in doubt.
 
 ## Rules that must always hold
 1. I never test against a version that isn't in that axis's file.

@@ -9,7 +9,7 @@ Keep them in one folder, such as ci/versions. Each axis has a list, such as **py
     3.12
     3.15  # no end-of-life date yet
 
-Beside the lists is **end-of-life.csv**. Its columns may be in any order, and any others are ignored. A row's axis and version have to be spelled just as the list's name and line are.
+Beside the lists is **end-of-life.csv**. Its columns may be in any order, and any others are ignored, though no two may share a name. A row's axis and version have to be spelled just as the list's name and line are.
 
     axis,version,end_of_life
     python,3.9,2025-10-31
@@ -53,7 +53,7 @@ On 2027-01-07, that prints:
 
 If a file is missing or malformed, `build` fails with a `Problem`, which has its `path` within the folder, the `line` and a `reason`. It prints as `"python.txt", line 2: expected a version, but found "3.12,"`.
 
-Versions are compared a part at a time, numbers by value, and names come last: 3.9, 3.10rc1, 3.10, 3.10t, 3.10.1, v4, nightly.
+Versions are compared a part at a time, numbers by value, and names come last: 3.9, 3.10.0rc1, 3.10, 3.10+5, 3.10t, 3.10.1, v4, nightly. [NOTES.md](NOTES.md) has the details.
 
 ## Testing your matrix offline
 A test that says `with axes` finds the sample files of [axes.fakes](axes.fakes) in ci/versions, and may change them. To use other files, such as your real ones, pass them to `axes.fake_disk`.
@@ -105,14 +105,15 @@ When you get a `Problem`, it's true of the file that it names, so good names and
 - For a malformed list, the line is the first that's at fault, and the reason is true of it.
 - A table that's refused is malformed.
 
-`build` reads no files but the table and the lists that you name, and no path that it reads has a slash or a backslash. The compiler checks that it uses nothing else, such as the clock or a file's time. `report()` has a line for each dropped version and for the warning.
+`build` reads no files but the table and the lists that you name, and sets no limit on their size. No path that it reads has a slash or a backslash. The compiler checks that it uses nothing else, such as the clock or a file's time. `report()` has a line for each dropped or undated version, and for the warning.
 
-The proofs rely on Stet's own libraries for how text splits into lines and CSV cells, what a date is, and reading a file. They're about calls that return, and don't rule out running out of memory, or two panics that only a bug here could cause.
+The proofs rely on Stet's own libraries for how text splits into lines and CSV cells, what a date is, which characters can't be seen, and reading a file. They're about calls that return, and don't rule out running out of memory, or two panics that only a bug here could cause.
 
 ## What's only tested
+- That the order in version_order.stet is the one that projects mean. It's tried on releases, pre-releases and builds as Python, npm, Maven and Java write them.
 - The line and the reason that are given for a malformed table.
-- Which problem is reported when several files have one, and that an empty name or one with a control character is refused.
+- Which problem is reported when several files have one, and that a name you pass is refused if it's empty, has a space at either end, or has a character that can't be seen.
 - That the same files and run date give the same result, whatever the order of their lines. Every mix of five versions' dates is compared with a plain model, in two orders.
 - That a link out of the folder isn't followed.
-- The wording of messages, the report's lines on undated versions, the fakes and the demo.
-- Size. There's no limit, and the demo is run on a list of 200,000 versions.
+- The wording of messages and of the report, the fakes and the demo.
+- Large files. The demo is run on a list of 200,000 versions.

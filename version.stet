@@ -116,8 +116,7 @@ pub fn order_key(version: Str) -> OrderKey {
   OrderKey { is_name: not starts_with_digit(bare), parts, spelling: version }
 }
 
-// 3.14.0 is the release that 3.14 is, so what follows either has to be at the same place in its
-// key.
+// 3.14.0 and 3.14 are one release, so a suffix has to be at the same place in both of their keys.
 fn drop_last_zeros(edit parts: List<Part>) {
   claim every pieces: List<Piece> {
     if are_parts_of(old parts, pieces) { are_parts_of(parts, without_last_zeros(pieces)) }
