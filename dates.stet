@@ -12,11 +12,17 @@ const columns: List<Text> = ["axis", "version", "end_of_life"]
 // The key is an axis's name and one of its versions.
 pub type Table { entries: Map<(Text, Text), Entry> }
 
-type Entry { date: time.Date, line: Int }
+type Entry { end: End, line: Int }
+
+// What a row has in its end_of_life column, where `none` means that no date has been announced.
+type End = on(time.Date) | unannounced
 
 pub fn Table.end_of_life(self, axis: Str, version: Str) -> time.Date? {
-  @entries.get((axis, version))?.date
+  if @end_in_row(axis, version) is some(:on(date)) { date } else { none }
 }
+
+// Returns none if no row has just this axis and version.
+fn Table.end_in_row(self, axis: Str, version: Str) -> End? { @entries.get((axis, version))?.end }
 
 // Every row is checked, so a mistake is found whichever axes a caller asks for.
 pub fn parse(text: Str) -> Table fails Problem {
@@ -28,8 +34,8 @@ pub fn parse(text: Str) -> Table fails Problem {
   claim if succeeds {
     header = header_in(text)
     every row in rows_in(text) {
-      date_in(header, rows_in(text), cell_in(header, row, "axis"), cell_in(header, row, "version"))
-        == time.parsed_date(cell_in(header, row, "end_of_life"))
+      end_in(header, rows_in(text), cell_in(header, row, "axis"), cell_in(header, row, "version"))
+        == parsed_end(cell_in(header, row, "end_of_life"))
     }
   } by {
     every_row_counts(header_in(text), rows_in(text), rows_in(text).size)
@@ -68,7 +74,7 @@ fn read_rows(text: Str) -> Table {
     invariant every at in 0..done { is_good_row(header, rows, at) }
     invariant every axis: Text {
       every version: Text {
-        table.end_of_life(axis, version) == date_in(header, rows[..done], axis, version)
+        table.end_in_row(axis, version) == end_in(header, rows[..done], axis, version)
       }
     }
 
@@ -143,21 +149,17 @@ fn cell(header: [Text], row: [Text], column: Str) -> Str {
 }
 
 fn Table.add_row(edit self, line: Int, axis: Str, version: Str, date_text: Str) {
-  claim succeeds == is_good_entry(
-    axis,
-    version,
-    time.parsed_date(date_text),
-    (old self).end_of_life(axis, version),
-  )
+  claim succeeds
+    == is_good_entry(axis, version, parsed_end(date_text), (old self).end_in_row(axis, version))
   claim if fails problem { is_in_table(problem) }
   claim if succeeds {
     every other_axis: Text {
       every other_version: Text {
-        @end_of_life(other_axis, other_version)
+        @end_in_row(other_axis, other_version)
           == if other_axis == axis and other_version == version {
-            time.parsed_date(date_text)
+            parsed_end(date_text)
           } else {
-            (old self).end_of_life(other_axis, other_version)
+            (old self).end_in_row(other_axis, other_version)
           }
       }
     }
@@ -165,11 +167,15 @@ fn Table.add_row(edit self, line: Int, axis: Str, version: Str, date_text: Str) 
 
   if not is_axis_name(axis) { fail problem_at(line, :invalid_axis_name(axis)) }
   if not is_version(version) { fail problem_at(line, :invalid_version(version)) }
-  date = time.Date.parse(date_text) else fail problem_at(line, :invalid_date(date_text))
+  end = parse_end(date_text) else fail problem_at(line, :invalid_date(date_text))
 
   // If either date won, the order of the rows would decide whether the version is dropped.
-  first = @entries.get_or_insert((axis, version), Entry { date, line })
-  if first.date != date { fail problem_at(line, :conflicting_date(first.line)) }
+  first = @entries.get_or_insert((axis, version), Entry { end, line })
+  if first.end != end { fail problem_at(line, :conflicting_date(first.line)) }
+}
+
+fn parse_end(text: Str) -> End? {
+  if text == "none" { End.unannounced } else { End.on(try time.Date.parse(text)) }
 }
 
 fn problem_at(line: Int, take reason: Reason) -> Problem {
@@ -205,23 +211,28 @@ spec fn cell_in(header: Row, row: Row, column: Str) -> [u8] {
   row.get(at) else []
 }
 
-// The date in the last of the rows that has just this axis and version.
-spec fn date_in(header: Row, rows: [Row], axis: [u8], version: [u8]) -> time.Date? {
+spec fn parsed_end(cell: [u8]) -> End? {
+  if time.parsed_date(cell) is some(date) { return End.on(date) }
+  if cell == "none" { End.unannounced } else { none }
+}
+
+// The end in the last of the rows that has just this axis and version.
+spec fn end_in(header: Row, rows: [Row], axis: [u8], version: [u8]) -> End? {
   row = rows.last() else return none
   if cell_in(header, row, "axis") == axis and cell_in(header, row, "version") == version {
-    time.parsed_date(cell_in(header, row, "end_of_life"))
+    parsed_end(cell_in(header, row, "end_of_life"))
   } else {
-    date_in(header, rows[..rows.size - 1], axis, version)
+    end_in(header, rows[..rows.size - 1], axis, version)
   }
 }
 
-// Looking up any axis and version gives the date in its row of the text, or none if it has no row.
+// Looking up any axis and version gives the end in its row of the text, or none if it has no row.
 pub spec fn has_dates_of(table: Table, text: Str) -> Bool {
   opaque
 
   every axis: Text {
     every version: Text {
-      table.end_of_life(axis, version) == date_in(header_in(text), rows_in(text), axis, version)
+      table.end_in_row(axis, version) == end_in(header_in(text), rows_in(text), axis, version)
     }
   }
 }
@@ -253,17 +264,17 @@ spec fn is_good_row(header: Row, rows: [Row], at: Int) -> Bool {
   row = rows.get(at) else return false
   axis = cell_in(header, row, "axis")
   version = cell_in(header, row, "version")
-  date = time.parsed_date(cell_in(header, row, "end_of_life"))
+  end = parsed_end(cell_in(header, row, "end_of_life"))
   row.size == header.size
-    and is_good_entry(axis, version, date, date_in(header, rows[..at], axis, version))
+    and is_good_entry(axis, version, end, end_in(header, rows[..at], axis, version))
 }
 
-// `earlier` is the date that the rows above this one give to its axis and version.
-spec fn is_good_entry(axis: [u8], version: [u8], date: time.Date?, earlier: time.Date?) -> Bool {
+// `earlier` is the end that the rows above this one give to its axis and version.
+spec fn is_good_entry(axis: [u8], version: [u8], end: End?, earlier: End?) -> Bool {
   is_valid_axis_name(axis)
     and is_valid_version(version)
-    and date is not none
-    and (earlier is none or earlier == date)
+    and end is not none
+    and (earlier is none or earlier == end)
 }
 
 spec fn is_in_table(problem: Problem) -> Bool {
@@ -285,8 +296,8 @@ proof fn every_row_counts(header: Row, rows: [Row], end: Int) {
 
   claim if every at in 0..end { is_good_row(header, rows, at) } {
     every row in rows[..end] {
-      date_in(header, rows[..end], cell_in(header, row, "axis"), cell_in(header, row, "version"))
-        == time.parsed_date(cell_in(header, row, "end_of_life"))
+      end_in(header, rows[..end], cell_in(header, row, "axis"), cell_in(header, row, "version"))
+        == parsed_end(cell_in(header, row, "end_of_life"))
     }
   }
 

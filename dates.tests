@@ -103,3 +103,18 @@ test "a version may have two rows only if they agree" {
   expect problem_in("{header}{row}{row}node,18,2026-04-30") == problem_at(4, :conflicting_date(2))
   expect problem_in("{header}\n{row}node,18,2024-04-30") == problem_at(4, :conflicting_date(3))
 }
+
+test "a row may say that there's no date yet, but only as none in lowercase" {
+  expect parse("{header}node,26, none \n").end_of_life("node", "26") is none
+
+  word = each("None", "NONE", "none.", "null")
+  expect problem_in("{header}node,26,{word}\n") == problem_at(2, :invalid_date(word))
+}
+
+test "none agrees only with none" {
+  undated = "node,26,none\n"
+  dated = "node,26,2029-04-30\n"
+  expect parse("{header}{undated}{undated}").end_of_life("node", "26") is none
+  expect problem_in("{header}{undated}{dated}") == problem_at(3, :conflicting_date(2))
+  expect problem_in("{header}{dated}{undated}") == problem_at(3, :conflicting_date(2))
+}
