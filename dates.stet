@@ -5,20 +5,40 @@ import system
 import time
 import ./layout { is_axis_name, is_valid_axis_name, table_path }
 import ./problems { Problem, Reason }
+import ./release_line { is_line_pattern, is_valid_line_pattern, lines_of }
 import ./version { is_valid_version, is_version }
 
 const columns: List<Text> = ["axis", "version", "end_of_life"]
 
-// The key is an axis's name and one of its versions.
-pub type Table { entries: Map<(Text, Text), Entry> }
+pub type Table {
+  // The key is a row's axis and version as they're written, so 3.9 and 3.9.* are apart.
+  entries: Map<(Text, Text), Entry>,
+
+  // The size of each release line that has a row. Lines of other sizes aren't looked up, since a
+  // version with very many numbers would then take quadratic time.
+  line_sizes: Set<Int>,
+}
 
 type Entry { end: End, line: Int }
 
 // What a row has in its end_of_life column, where `none` means that no date has been announced.
 type End = on(time.Date) | unannounced
 
+// Returns the date in the closest row that covers the version, or none if the version is undated.
 pub fn Table.end_of_life(self, axis: Str, version: Str) -> time.Date? {
-  if @end_in_row(axis, version) is some(:on(date)) { date } else { none }
+  if @end_in_row(axis, version) is some(end) { return end.date() }
+
+  for line in reverse lines_of(version) {
+    if @line_sizes.has(line.size) and @end_in_row(axis, "{line}.*") is some(end) {
+      return end.date()
+    }
+  }
+
+  none
+}
+
+fn End.date(self) -> time.Date? {
+  if self is :on(date) { date } else { none }
 }
 
 // Returns none if no row has just this axis and version.
@@ -65,7 +85,7 @@ fn read_rows(text: Str) -> Table {
   prove header == header_in(text)
   check_header(reader.line, header)
 
-  var table = Table { entries: Map() }
+  var table = Table { entries: Map(), line_sizes: Set() }
   while next_row(edit reader) {
     invariant is_ready(reader)
       and 0 <= done <= rows.size
@@ -166,12 +186,16 @@ fn Table.add_row(edit self, line: Int, axis: Str, version: Str, date_text: Str) 
   }
 
   if not is_axis_name(axis) { fail problem_at(line, :invalid_axis_name(axis)) }
-  if not is_version(version) { fail problem_at(line, :invalid_version(version)) }
+  if not is_version(version) and not is_line_pattern(version) {
+    fail problem_at(line, :invalid_version(version))
+  }
+
   end = parse_end(date_text) else fail problem_at(line, :invalid_date(date_text))
 
   // If either date won, the order of the rows would decide whether the version is dropped.
   first = @entries.get_or_insert((axis, version), Entry { end, line })
   if first.end != end { fail problem_at(line, :conflicting_date(first.line)) }
+  if version.strip_suffix(".*") is some(numbers) { @line_sizes.add(numbers.size) }
 }
 
 fn parse_end(text: Str) -> End? {
@@ -272,7 +296,7 @@ spec fn is_good_row(header: Row, rows: [Row], at: Int) -> Bool {
 // `earlier` is the end that the rows above this one give to its axis and version.
 spec fn is_good_entry(axis: [u8], version: [u8], end: End?, earlier: End?) -> Bool {
   is_valid_axis_name(axis)
-    and is_valid_version(version)
+    and (is_valid_version(version) or is_valid_line_pattern(version))
     and end is not none
     and (earlier is none or earlier == end)
 }

@@ -118,3 +118,41 @@ test "none agrees only with none" {
   expect problem_in("{header}{undated}{dated}") == problem_at(3, :conflicting_date(2))
   expect problem_in("{header}{dated}{undated}") == problem_at(3, :conflicting_date(2))
 }
+
+test "a release line's row dates the versions that are on it, in its own axis" {
+  table = parse("{header}python,3.9.*,2025-10-31\n")
+  expect table.end_of_life("python", each("3.9", "3.9.18", "V3.9.2", "3.9rc1", "3.9-2"))
+    == time.Date.of(2025, 10, 31)
+  expect table.end_of_life("python", each("3", "3.90", "3.09", "3-9", "13.9", "pypy3.9")) is none
+  expect table.end_of_life("node", "3.9.18") is none
+}
+
+test "the closest row wins, even if it has no date" {
+  rows: List<Text> = [
+    "go,1.*,2021-01-01",
+    "go,1.2.*,none",
+    "go,1.2.3.*,2023-01-01",
+    "go,1.2.3,2020-01-01",
+    "go,1.2.3.4,none",
+  ]
+
+  table = parse(header + (if each(true, false) { rows.reversed() } else { rows }).join("\n"))
+  expect table.end_of_life("go", "1.3.3") == time.Date.of(2021, 1, 1)
+  expect table.end_of_life("go", "1.2.4") is none
+  expect table.end_of_life("go", "1.2.3.5") == time.Date.of(2023, 1, 1)
+  expect table.end_of_life("go", "1.2.3") == time.Date.of(2020, 1, 1)
+  expect table.end_of_life("go", "1.2.3.4") is none
+}
+
+test "a star that doesn't end a release line is reported" {
+  version = each("*", "3.9*", "3.*.1", "v3.*", "pypy3.*", "3..9.*")
+  expect problem_in("{header}python,{version},2025-10-31")
+    == problem_at(2, :invalid_version(version))
+}
+
+test "a release line may have two rows only if they agree" {
+  row = "python,3.9.*,2025-10-31\n"
+  expect problem_in("{header}{row}python,3.9.*,{each("none", "2025-10-30")}")
+    == problem_at(3, :conflicting_date(2))
+  expect parse("{header}{row}{row}python,3.9,none\npython,3.*,none\nnode,3.9.*,none") succeeds
+}

@@ -15,7 +15,7 @@ test "a list that was saved on Windows is read" {
 }
 
 test "a line that isn't one version is reported" {
-  entry = each("3.9, 3.10", "3.9 3.10", "- 3.9", `"3.9"`, "<<<<<<< HEAD")
+  entry = each("3.9, 3.10", "3.9 3.10", "- 3.9", `"3.9"`, "<<<<<<< HEAD", "3.9.*")
   problem = problem_in("# CPython\n\n3.8\n{entry}\n3.11\n")
   expect problem == Problem { path, line: 4, reason: :invalid_version(entry) }
 }
