@@ -24,13 +24,18 @@ type Entry { end: End, line: Int }
 // What a row has in its end_of_life column, where `none` means that no date has been announced.
 type End = on(time.Date) | unannounced
 
-// Returns the date in the closest row that covers the version, or none if the version is undated.
-pub fn Table.end_of_life(self, axis: Str, version: Str) -> time.Date? {
-  if @end_in_row(axis, version) is some(end) { return end.date() }
+// A version's date, and the numbers of the release line that gave it, unless its own row did.
+pub data EndOfLife { date: time.Date, release_line: Text? }
+
+// Goes by the closest row that covers the version, and returns none if the version is undated.
+pub fn Table.end_of_life(self, axis: Str, version: Str) -> EndOfLife? {
+  if @end_in_row(axis, version) is some(end) {
+    return EndOfLife { date: try end.date(), release_line: none }
+  }
 
   for line in reverse lines_of(version) {
     if @line_sizes.has(line.size) and @end_in_row(axis, "{line}.*") is some(end) {
-      return end.date()
+      return EndOfLife { date: try end.date(), release_line: line }
     }
   }
 

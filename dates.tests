@@ -7,16 +7,16 @@ fn problem_in(text: Str) -> Problem {
 
 test "a date belongs to one spelling of one version of one axis" {
   table = parse("{header}node,18,2025-04-30\npostgres,18,2030-11-14\npython,3.10,2026-10-31\n")
-  expect table.end_of_life("node", "18") == time.Date.of(2025, 4, 30)
-  expect table.end_of_life("postgres", "18") == time.Date.of(2030, 11, 14)
+  expect table.end_of_life("node", "18")?.date == time.Date.of(2025, 4, 30)
+  expect table.end_of_life("postgres", "18")?.date == time.Date.of(2030, 11, 14)
   expect table.end_of_life("python", each("18", "3.1", "3.10.4", "3")) is none
 }
 
 test "capitals, a leading v and leading zeros are all part of a spelling" {
   table = parse("{header}Java,2.0-RC1,2020-01-01\nJava,2.0-rc1,2021-01-01\nJava,v08,2022-01-01\n")
-  expect table.end_of_life("Java", "2.0-RC1") == time.Date.of(2020, 1, 1)
-  expect table.end_of_life("Java", "2.0-rc1") == time.Date.of(2021, 1, 1)
-  expect table.end_of_life("Java", "v08") == time.Date.of(2022, 1, 1)
+  expect table.end_of_life("Java", "2.0-RC1")?.date == time.Date.of(2020, 1, 1)
+  expect table.end_of_life("Java", "2.0-rc1")?.date == time.Date.of(2021, 1, 1)
+  expect table.end_of_life("Java", "v08")?.date == time.Date.of(2022, 1, 1)
   expect table.end_of_life("Java", each("2.0-Rc1", "2.0.RC1", "V08", "v8", "08")) is none
   expect table.end_of_life("java", "2.0-rc1") is none
 }
@@ -26,13 +26,13 @@ test "a table may have no rows" { expect parse(header).end_of_life("node", "18")
 test "a table that was saved by a spreadsheet or lined up by hand is read" {
   text =
     "\u{feff}note, end_of_life ,version,axis\r\n\r\n,,,\r\n\"LTS, old\", 2025-04-30 ,18 , node\r\n"
-  expect parse(text).end_of_life("node", "18") == time.Date.of(2025, 4, 30)
+  expect parse(text).end_of_life("node", "18")?.date == time.Date.of(2025, 4, 30)
 }
 
 test "spaces don't make an empty line or an unnamed column malformed" {
   gap = each("", " ", "\t ")
   text = "{gap}\naxis,version,end_of_life,{gap},{gap}\n{gap}\nnode,18,2025-04-30,,\n{gap}"
-  expect parse(text).end_of_life("node", "18") == time.Date.of(2025, 4, 30)
+  expect parse(text).end_of_life("node", "18")?.date == time.Date.of(2025, 4, 30)
 }
 
 test "a header that lacks a column is reported" {
@@ -99,7 +99,7 @@ test "a bad row is reported at the line where it begins" (fillers: List<Filler>,
 
 test "a version may have two rows only if they agree" {
   row = "node,18,2025-04-30\n"
-  expect parse("{header}{row}{row}").end_of_life("node", "18") == time.Date.of(2025, 4, 30)
+  expect parse("{header}{row}{row}").end_of_life("node", "18")?.date == time.Date.of(2025, 4, 30)
   expect problem_in("{header}{row}{row}node,18,2026-04-30") == problem_at(4, :conflicting_date(2))
   expect problem_in("{header}\n{row}node,18,2024-04-30") == problem_at(4, :conflicting_date(3))
 }
@@ -121,7 +121,7 @@ test "none agrees only with none" {
 
 test "a release line's row dates the versions that are on it, in its own axis" {
   table = parse("{header}python,3.9.*,2025-10-31\n")
-  expect table.end_of_life("python", each("3.9", "3.9.18", "V3.9.2", "3.9rc1", "3.9-2"))
+  expect table.end_of_life("python", each("3.9", "3.9.18", "V3.9.2", "3.9rc1", "3.9-2"))?.date
     == time.Date.of(2025, 10, 31)
   expect table.end_of_life("python", each("3", "3.90", "3.09", "3-9", "13.9", "pypy3.9")) is none
   expect table.end_of_life("node", "3.9.18") is none
@@ -137,10 +137,10 @@ test "the closest row wins, even if it has no date" {
   ]
 
   table = parse(header + (if each(true, false) { rows.reversed() } else { rows }).join("\n"))
-  expect table.end_of_life("go", "1.3.3") == time.Date.of(2021, 1, 1)
+  expect table.end_of_life("go", "1.3.3")?.date == time.Date.of(2021, 1, 1)
   expect table.end_of_life("go", "1.2.4") is none
-  expect table.end_of_life("go", "1.2.3.5") == time.Date.of(2023, 1, 1)
-  expect table.end_of_life("go", "1.2.3") == time.Date.of(2020, 1, 1)
+  expect table.end_of_life("go", "1.2.3.5")?.date == time.Date.of(2023, 1, 1)
+  expect table.end_of_life("go", "1.2.3")?.date == time.Date.of(2020, 1, 1)
   expect table.end_of_life("go", "1.2.3.4") is none
 }
 

@@ -1,7 +1,7 @@
 // Which of an axis's versions stay in the matrix on a run date.
 
 import time
-import ./dates { Table }
+import ./dates { EndOfLife, Table }
 import ./version { in_version_order }
 import ./version_order { is_ascending, is_no_newer }
 
@@ -15,21 +15,29 @@ pub data Axis {
   warning: Warning? = none,
 }
 
-// A version that was left out, since its end of life is on or before the run date.
-pub data Dropped { axis: Text, version: Text, end_of_life: time.Date }
+// A version that was left out, since its end of life is on or before the run date. If a release
+// line gave it that date, `release_line` has the line's numbers, such as 3.9.
+pub data Dropped { axis: Text, version: Text, end_of_life: time.Date, release_line: Text? = none }
 
 // A version that's past its end of life, and was kept because a required axis had no other.
-pub data Warning { axis: Text, version: Text, end_of_life: time.Date }
+pub data Warning { axis: Text, version: Text, end_of_life: time.Date, release_line: Text? = none }
 
 Dropped is Shown {
   fn text(self) -> LogLine {
-    "dropped {@axis} {@version}: it reached its end of life on {@end_of_life}"
+    "dropped {@axis} {@version}: {why_ended(@end_of_life, @release_line)}"
   }
 }
 
 Warning is Shown {
   fn text(self) -> LogLine {
-    "kept {@axis} {@version} so that the axis isn't empty, but it reached its end of life on {@end_of_life}"
+    "kept {@axis} {@version} so that the axis isn't empty, but {why_ended(@end_of_life, @release_line)}"
+  }
+}
+
+fn why_ended(end_of_life: time.Date, release_line: Text?) -> LogLine {
+  match release_line {
+    some(numbers) => "release line {numbers} reached its end of life on {end_of_life}"
+    none => "it reached its end of life on {end_of_life}"
   }
 }
 
@@ -90,12 +98,22 @@ pub fn select(
         axis.versions.push(version)
         axis.undated.push(version)
       }
-      some(end_of_life) if is_supported(end_of_life, run_date) => axis.versions.push(version)
-      some(end_of_life) if is_last_chance => {
+      some(end) if is_supported(end.date, run_date) => axis.versions.push(version)
+      some(end) if is_last_chance => {
         axis.versions.push(version)
-        axis.warning = Warning { axis: name, version, end_of_life }
+        axis.warning = Warning {
+          axis: name,
+          version,
+          end_of_life: end.date,
+          release_line: end.release_line,
+        }
       }
-      some(end_of_life) => axis.dropped.push(Dropped { axis: name, version, end_of_life })
+      some(end) => axis.dropped.push(Dropped {
+        axis: name,
+        version,
+        end_of_life: end.date,
+        release_line: end.release_line,
+      })
     }
   }
 
@@ -125,8 +143,8 @@ pub spec fn follows_rules(
 
 // The end of life is on or before the run date. This is spelled out so that it shares nothing with
 // is_supported.
-spec fn has_ended(end_of_life: time.Date?, run_date: time.Date) -> Bool {
-  end_of_life is some(end)
+spec fn has_ended(end_of_life: EndOfLife?, run_date: time.Date) -> Bool {
+  end_of_life?.date is some(end)
     and (end.year, end.month, end.day) <= (run_date.year, run_date.month, run_date.day)
 }
 
@@ -153,8 +171,10 @@ spec fn explains_drops(axis: Axis, listed: [Text], table: Table, run_date: time.
     and every dropped in axis.dropped {
       dropped.axis == axis.name
         and listed.has(dropped.version)
-        and table.end_of_life(axis.name, dropped.version) == dropped.end_of_life
-        and has_ended(dropped.end_of_life, run_date)
+        and table.end_of_life(axis.name, dropped.version) is some(end)
+        and end.date == dropped.end_of_life
+        and end.release_line == dropped.release_line
+        and has_ended(end, run_date)
     }
 }
 
@@ -174,7 +194,9 @@ spec fn limits_ended(
     some(warning) => is_required
       and axis.versions == [warning.version]
       and warning.axis == axis.name
-      and table.end_of_life(axis.name, warning.version) == warning.end_of_life
+      and table.end_of_life(axis.name, warning.version) is some(end)
+      and end.date == warning.end_of_life
+      and end.release_line == warning.release_line
       and every version in listed {
         has_ended(table.end_of_life(axis.name, version), run_date)
           and is_no_newer(version, warning.version)
