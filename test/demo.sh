@@ -10,7 +10,7 @@ cd "$work"
 
 ./matrix versions 2027-01-07 python postgres mysql > out 2>&1
 diff - out <<'END'
-dropped python 3.9: it reached its end of life on 2025-10-31
+dropped python 3.9.18: release line 3.9 reached its end of life on 2025-10-31
 dropped python 3.10: it reached its end of life on 2026-10-31
 kept python 3.15: it has no end-of-life date
 dropped postgres 13: it reached its end of life on 2025-11-13
@@ -46,3 +46,19 @@ seq 2 2 200000 | sed 's/.*/large,1.&,2020-01-01/' >> versions/end-of-life.csv
 ./matrix versions 2027-01-07 large > out 2> log
 echo "{\"large\":[$(seq 1 2 200000 | sed 's/.*/"1.&"/' | paste -s -d , -)]}" | cmp - out
 test "$(grep -c '^dropped' log)" = 100000
+
+# Each of 200,000 versions has a release line of its own, and the even ones have no date yet.
+seq 200000 -1 1 | sed 's/.*/1.&.7/' > versions/lines.txt
+seq 1 2 200000 | sed 's/.*/lines,1.&.*,2020-01-01/' >> versions/end-of-life.csv
+seq 2 2 200000 | sed 's/.*/lines,1.&.*,none/' >> versions/end-of-life.csv
+echo 'lines,1.*,2019-01-01' >> versions/end-of-life.csv
+timeout 60 ./matrix versions 2027-01-07 lines > out 2> log
+echo "{\"lines\":[$(seq 2 2 200000 | sed 's/.*/"1.&.7"/' | paste -s -d , -)]}" | cmp - out
+test "$(grep -c '^dropped lines \(.*\)\.7: release line \1 reached .* 2020-01-01$' log)" = 100000
+
+# A version with a million numbers is on as many lines. Looking up each one would take minutes.
+seq 1000000 | paste -s -d . - > versions/long.txt
+echo 'long,1.2.*,2020-01-01' >> versions/end-of-life.csv
+echo "long,$(cat versions/long.txt).0.*,none" >> versions/end-of-life.csv
+timeout 60 ./matrix versions 2027-01-07 --optional long > out 2> log
+test "$(cat out)" = '{"long":[]}'

@@ -1,5 +1,5 @@
 # The versions of CPython that we test against.
-3.9
+3.9.18
 3.10
 3.12
 3.13
