@@ -5,7 +5,9 @@ import system
 import time
 import ./layout { is_axis_name, is_valid_axis_name, table_path }
 import ./problems { Problem, Reason }
-import ./release_line { is_line_pattern, is_valid_line_pattern, lines_of }
+import ./release_line {
+  count_of_numbers, is_line_pattern, is_on_line, is_valid_line_pattern, lines_of,
+}
 import ./version { is_valid_version, is_version }
 
 const columns: List<Text> = ["axis", "version", "end_of_life"]
@@ -18,6 +20,9 @@ pub type Table {
   // version with very many numbers would then take quadratic time.
   line_sizes: Set<Int>,
 }
+  claim every (_, version), _ in @entries {
+    if version.strip_suffix(".*") is some(line) { @line_sizes.has(line.size) }
+  }
 
 type Entry { end: End, line: Int }
 
@@ -29,12 +34,28 @@ pub data EndOfLife { date: time.Date, release_line: Text? }
 
 // Goes by the closest row that covers the version, and returns none if the version is undated.
 pub fn Table.end_of_life(self, axis: Str, version: Str) -> EndOfLife? {
+  claim is_from_closest_row(result, self, axis, version)
+  claim if result is some(end) {
+    is_true_of_line(self, axis, version, end.release_line, end.date)
+  }
+
   if @end_in_row(axis, version) is some(end) {
+    prove is_closest(self, axis, version, version)
     return EndOfLife { date: try end.date(), release_line: none }
   }
 
-  for line in reverse lines_of(version) {
+  lines = lines_of(version)
+  for at, line in reverse lines {
+    invariant every written: Text {
+      if written.bytes.strip_suffix(".*") is some(closer)
+          and is_on_line(version, closer)
+          and count_of_numbers(closer) > at {
+        @end_in_row(axis, written) is none
+      }
+    }
+
     if @line_sizes.has(line.size) and @end_in_row(axis, "{line}.*") is some(end) {
+      prove is_closest(self, axis, "{line}.*", version)
       return EndOfLife { date: try end.date(), release_line: line }
     }
   }
@@ -264,6 +285,56 @@ pub spec fn has_dates_of(table: Table, text: Str) -> Bool {
       table.end_in_row(axis, version) == end_in(header_in(text), rows_in(text), axis, version)
     }
   }
+}
+
+// Which row dates a version, for claims. `written` is what a row has in its version column.
+
+// What was found is just what the closest row says. If no row covers the version, it has no date.
+spec fn is_from_closest_row(found: EndOfLife?, table: Table, axis: Str, version: Str) -> Bool {
+  (found is none or any written: Text { is_closest(table, axis, written, version) })
+    and every written: Text {
+      if is_closest(table, axis, written, version) {
+        match found {
+          none => table.end_in_row(axis, written) == End.unannounced
+          some(end) => table.end_in_row(axis, written) == End.on(end.date)
+            and if end.release_line is some(line) {
+              written == line.bytes + ".*"
+            } else {
+              written == version
+            }
+        }
+      }
+    }
+}
+
+// If a release line is named, the version is on it, and its row has this date.
+pub spec fn is_true_of_line(
+  table: Table,
+  axis: Str,
+  version: Str,
+  release_line: Text?,
+  date: time.Date,
+) -> Bool {
+  line = release_line else return true
+  is_on_line(version, line) and any written: Text {
+    written == line.bytes + ".*" and table.end_in_row(axis, written) == End.on(date)
+  }
+}
+
+spec fn is_closest(table: Table, axis: Str, written: Str, version: Str) -> Bool {
+  table.end_in_row(axis, written) is not none and covers(written, version) and every other: Text {
+    if table.end_in_row(axis, other) is not none and covers(other, version) {
+      not is_closer(other, written, version)
+    }
+  }
+}
+
+spec fn covers(written: [u8], version: [u8]) -> Bool {
+  written == version or (written.strip_suffix(".*") is some(line) and is_on_line(version, line))
+}
+
+spec fn is_closer(a: [u8], b: [u8], version: [u8]) -> Bool {
+  b != version and (a == version or count_of_numbers(a) > count_of_numbers(b))
 }
 
 pub spec fn is_well_formed(text: Str) -> Bool {

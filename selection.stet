@@ -1,7 +1,7 @@
 // Which of an axis's versions stay in the matrix on a run date.
 
 import time
-import ./dates { EndOfLife, Table }
+import ./dates { EndOfLife, Table, is_true_of_line }
 import ./version { in_version_order }
 import ./version_order { is_ascending, is_no_newer }
 
@@ -75,6 +75,7 @@ pub fn select(
   claim keeps_supported(result, listed, table, run_date)
   claim explains_drops(result, listed, table, run_date)
   claim limits_ended(result, listed, is_required, table, run_date)
+  claim names_true_lines(result, table)
   claim is_in_order(result)
   claim follows_rules(result, listed, is_required, table, run_date)
 
@@ -138,6 +139,7 @@ pub spec fn follows_rules(
     and keeps_supported(axis, listed, table, run_date)
     and explains_drops(axis, listed, table, run_date)
     and limits_ended(axis, listed, is_required, table, run_date)
+    and names_true_lines(axis, table)
     and is_in_order(axis)
 }
 
@@ -202,6 +204,18 @@ spec fn limits_ended(
           and is_no_newer(version, warning.version)
       }
   }
+}
+
+// Nobody is told that a release line has ended unless the version is on it and the table says so.
+spec fn names_true_lines(axis: Axis, table: Table) -> Bool {
+  (every dropped in axis.dropped {
+    is_true_of_line(table, axis.name, dropped.version, dropped.release_line, dropped.end_of_life)
+  })
+    and if axis.warning is some(warning) {
+      is_true_of_line(table, axis.name, warning.version, warning.release_line, warning.end_of_life)
+    } else {
+      true
+    }
 }
 
 spec fn is_in_order(axis: Axis) -> Bool {
