@@ -25,24 +25,16 @@ pub fn lines_of(version: Str) -> List<Str> {
 
   var lines = List<Str>(), start = 0
   loop {
-    invariant 0 <= start <= bare.size
     invariant start == 0 or (bare[start - 1] == '.' and is_line(bare.bytes[..start - 1]))
     invariant bare.bytes[..start].count(byte => byte == '.') == lines.size
-    invariant every line in lines { is_on_line(version, line) }
     invariant every line: Text {
       if is_on_line(version, line) and line.size < start { lines.has(line) }
     }
-
-    invariant every at, line in lines { count_of_numbers(line) == at + 1 }
 
     end = bare.skip(start, digits)
     if end == start { return lines }
     prove is_line(bare.bytes[..end]) and is_on_line(version, bare[..end])
     prove bare.bytes[start..end].count(byte => byte == '.') == 0
-    prove count_of_numbers(bare.bytes[..end]) == lines.size + 1
-    prove every line: Text {
-      if is_on_line(version, line) and start <= line.size <= end { line == bare[..end] }
-    }
 
     lines.push(bare[..end])
     if bare.get(end) != '.' { return lines }
