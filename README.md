@@ -5,15 +5,23 @@ A Stet package that builds a test matrix's axes from files in your repository. I
 ## The files
 Keep them in one folder, such as ci/versions. Each axis has a list, such as **python.txt**, with one version on each line, in any order:
 
-    3.9
+    3.9.18
     3.12
     3.15  # no end-of-life date yet
 
-Beside the lists is **end-of-life.csv**. Its columns may be in any order, and any others are ignored, though no two may share a name. A row's axis and version have to be spelled just as the list's name and line are.
+Beside the lists is **end-of-life.csv**. Its columns may be in any order, and any others are ignored, though no two may share a name.
 
     axis,version,end_of_life
-    python,3.9,2025-10-31
+    python,3.9.*,2025-10-31
     python,3.12,2028-10-31
+    python,3.15.*,none
+
+- **A plain row,** such as `3.12`, dates that one spelling alone.
+- **A release line,** such as `3.9.*`, dates each version that begins with those numbers, spelled the same, after any v or V. So it covers 3.9, 3.9.18, v3.9.2, 3.9rc1 and 3.9-slim, but not 3.90, 3.09 or pypy3.9. No zero is filled in, so 8 isn't on `8.0.*`.
+- **The closest row wins.** That's a version's own row, or else that of the line with the most numbers.
+- **`none`** says that there's no date yet. Where its row wins, the version is kept and listed as undated, whatever a wider line says.
+
+Two rows for one version or one line of an axis have to agree.
 
 ## Using it
 Add the package with `stet add PATH/TO/THIS/FOLDER ci/axes`. In your package.stet, write `may use files.read` below its entry, and `may read ci/versions` in your program's limits. It can only read the folder that you pass it.
@@ -35,7 +43,7 @@ fn main() { print_matrix(time.date(Clock.now())) }
 
 On 2027-01-07, that prints:
 
-    dropped python 3.9: it reached its end of life on 2025-10-31
+    dropped python 3.9.18: release line 3.9 reached its end of life on 2025-10-31
     kept python 3.15: it has no end-of-life date
     python: 3.12 3.15
 
@@ -45,15 +53,20 @@ On 2027-01-07, that prints:
 |-|-|
 | `name` | The axis's name |
 | `versions` | The versions to test, oldest first |
-| `dropped` | Each version that was left out, with its `end_of_life` |
-| `undated` | Those of `versions` that have no row in the table |
-| `warning` | If every version of a required axis is past its end of life, the newest, which is kept |
+| `dropped` | Each version that was left out, with its `end_of_life`, and the `release_line` that gave that date, such as "3.9", or none if its own row did |
+| `undated` | Those of `versions` that no row covers, or whose closest row says `none` |
+| `warning` | If every version of a required axis is past its end of life, the newest, which is kept. It has the same fields as a dropped one |
 
 `report()` puts the last three into words. The names that you pass are required. Pass an axis that may come back empty as `optional: ["mysql"]`.
 
 If a file is missing or malformed, `build` fails with a `Problem`, which has its `path` within the folder, the `line` and a `reason`. It prints as `"python.txt", line 2: expected a version, but found "3.12,"`.
 
 Versions are compared a part at a time, numbers by value, and names come last: 3.9, 3.10.0rc1, 3.10, 3.10+5, 3.10t, 3.10.1, v4, nightly. [NOTES.md](NOTES.md) has the details.
+
+## Limits
+- A row that only nearly matches isn't reported. With a row for `Python` or `v3.9`, python.txt's 3.9 is kept, and is only listed as undated.
+- Names count as newer than numbers. If pypy3.9 and 3.13 have both ended, a required axis keeps pypy3.9.
+- Only these words mark a pre-release: dev, snapshot, nightly, canary, ea, alpha, beta, milestone, preview, pre, rc and cr, and a, b or m with a number. So 19.0.0-next.1 counts as newer than 19.0.0.
 
 ## Testing your matrix offline
 A test that says `with axes` finds the sample files of [axes.fakes](axes.fakes) in ci/versions, and may change them. To use other files, such as your real ones, pass them to `axes.fake_disk`.
@@ -92,9 +105,10 @@ The proofs run from the bytes of the files to what `build` returns.
 When you get a matrix:
 - Each name that you gave has just one axis, in the order that you first gave them. There are no others, and no required one is empty.
 - Every version in an axis is on a line of that axis's own file.
-- A version's end of life is the date in the row of end-of-life.csv that has just its axis and spelling. It has none if there's no such row.
+- A version's end of life is the date in the closest row of end-of-life.csv that covers it in its own axis, wherever that row stands. It has none if that row says `none`, or if no row covers it.
 - Every version that isn't past its end of life is kept. Those with no date, and no others, are listed as undated.
 - Every version that's left out is in `dropped` with its date, which is on or before the run date.
+- A dropped version or a warning names a release line just when a line gave the date. The version is then on that line, and the table gives that line that date.
 - A version past its end of life is kept only if its axis is required and has no other kind. It's then the newest, the only one kept, and named in the warning.
 - `versions`, `dropped` and `undated` run from oldest to newest. That order, with numbers of any length and each pre-release word, is written out in [version_order.stet](version_order.stet), which shares nothing with the code that sorts.
 - The table and each list that you named were read, and none was malformed.
@@ -113,7 +127,8 @@ The proofs rely on Stet's own libraries for how text splits into lines and CSV c
 - That the order in version_order.stet is the one that projects mean. It's tried on releases, pre-releases and builds as Python, npm, Maven and Java write them.
 - The line and the reason that are given for a malformed table.
 - Which problem is reported when several files have one, and that a name you pass is refused if it's empty, has a space at either end, or has a character that can't be seen.
-- That the same files and run date give the same result, whatever the order of their lines. Every mix of five versions' dates is compared with a plain model, in two orders.
+- That the same files and run date give the same result, whatever the order of their lines. Every mix of five versions' dates is compared with a plain model, in two orders, and so is every mix of six rows that nest or look alike.
+- That files with no release line and no `none` give the same axes and report as they did before those were allowed.
 - That a link out of the folder isn't followed.
 - The wording of messages and of the report, the fakes and the demo.
-- Large files. The demo is run on a list of 200,000 versions.
+- Large files. The demo is run on a list of 200,000 versions, on as many release lines, and on a version with a million numbers.
