@@ -1,19 +1,23 @@
 # Notes
 
 ## Open questions about the spec
-None.
+Skipping pre-releases can leave a required axis with nothing, which rule 3 forbids. The ticket doesn't say what happens then.
+1. **What if the axis lists only pre-releases, and none has ended?** For now, the newest is kept, with a warning, and the others are skipped. So a broken alpha can still block that run. The other choice is to refuse the list.
+2. **What if its other versions have all ended?** For now, the newest of those that have ended is kept, with the usual warning, even if it's a pre-release itself. So of 3.9 and 3.15.0a1, it keeps 3.9. The other choice is to keep 3.15.0a1.
 
 ## Rules that must always hold
 1. I never test against a version that isn't in that axis's file.
-2. I never lose a version before its end of life. One with no date is kept, and listed as undated.
+2. I never lose a version before its end of life, unless it's a pre-release and I asked to skip those. One with no date that isn't skipped is kept, and listed as undated.
 3. An axis that I require never comes back empty.
-4. A version whose end of life is on or before the run date is dropped, and I'm told why. The one exception is the newest of a required axis that would otherwise be empty, and I'm warned of it.
+4. A version whose end of life is on or before the run date is dropped, and I'm told why. The one exception is the newest such version of a required axis that would otherwise be empty, and I'm warned of it.
 5. An axis runs from its oldest version to its newest.
 6. The same files and run date always give me the same result.
 7. A missing or malformed file is reported with its path and line, and I get no matrix from it.
 8. A version's date comes from the closest row that covers it and from no other, whatever the order of the rows.
 9. When I'm told that a release line has ended, the version is on that line, and the table gives that line that date.
 10. Files that were accepted before there were release lines give the same axes and the same report.
+11. Only a pre-release is ever skipped, and I'm told of each one that is.
+12. A call that doesn't ask skips nothing, and gives the same axes and report as before there was skipping.
 
 ## Other rules
 - A row's version may be a release line, which is one or more numbers joined by single dots, and then `.*`. Any other `*` in a row's version is malformed, and so is one in a list's.
@@ -29,6 +33,10 @@ None.
 - In the order, a hyphen between numbers counts as a dot, so 1.2-5 comes after 1.2.1.
 - Zeros at the end of a release's numbers don't count, so 3.14.0rc1 comes before 3.14.
 - A `+` begins a build, which comes right after its release, so the order is 21, 21+9, 21+35, 21.0.1. A word in a build doesn't make its release a pre-release.
+- For skipping, a version is a pre-release if it has a stage's word before any `+`, as a whole run of letters. The word counts at the start too, so nightly, beta and a1 are pre-releases, though they're ordered as names.
+- A caller asks to skip pre-releases for the whole call. Each one that hasn't ended is then left out and listed as skipped, oldest first, and isn't listed as undated. One that has ended is treated like any other version that has.
+- A pre-release that's kept so that a required axis isn't empty, though it hasn't ended, isn't listed as skipped. It's listed as undated if it has no date.
+- The report has the dropped versions, then the skipped ones, then the undated ones, and then any warning.
 - Two spellings of one number, such as 3.9, 3.09 and 3.9.0, are different versions, and are ordered as text.
 - A version that's twice in a list is malformed. A version or a release line may have two rows for one axis only if their dates agree, and `none` agrees only with `none`. Otherwise the later row is malformed. Rows for `3.9`, `3.9.*` and `3.*` never conflict.
 - A date is written as YYYY-MM-DD, or as `none`, in lowercase, if there's none yet. It can't be blank.
