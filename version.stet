@@ -1,4 +1,4 @@
-// What counts as a version, and which of two is the newer.
+// What counts as a version, which are pre-releases, and which of two is the newer.
 
 part proofs/version
 
@@ -55,6 +55,18 @@ pub spec fn is_valid_version(text: [u8]) -> Bool {
   }
 }
 
+// A guess from the spelling. Unlike in the order, a stage's word counts at the start too.
+pub fn is_pre_release(version: Str) -> Bool {
+  lowercase = version.lower_ascii()
+  runs = split_into_runs(without_leading_v(lowercase))
+  for at, run in runs {
+    if run.has('+') { return false }
+    if stage_of(run, is_numbered_at(runs, at)) is not none { return true }
+  }
+
+  false
+}
+
 pub fn in_version_order(versions: [Text]) -> List<Text> {
   claim is_permutation(result, versions)
   claim is_ascending(result)
@@ -89,7 +101,7 @@ pub fn order_key(version: Str) -> OrderKey {
 
   lowercase = version.lower_ascii()
   bare = without_leading_v(lowercase)
-  runs = bare.bytes.chunks_by(byte => (byte.is_digit(), byte.is_letter()))
+  runs = split_into_runs(bare)
 
   prove bare == version_order.bare(version)
   prove runs == runs_of(version)
@@ -101,8 +113,7 @@ pub fn order_key(version: Str) -> OrderKey {
     if starts_with_digit(run) {
       parts.push(number_part(run.utf8_lossy()))
     } else if run.all(byte => byte.is_letter()) {
-      is_numbered = is_number_at(runs, at + 1)
-        or (not is_number_at(runs, at - 1) and is_number_at(runs, at + 2) and runs[at + 1] == ".")
+      is_numbered = is_numbered_at(runs, at)
       drop_last_zeros(edit parts)
       parts.push(word_part(run.utf8_lossy(), is_first: at == 0, is_numbered: is_numbered))
     } else if run.has('+') {
@@ -131,6 +142,16 @@ fn without_leading_v(version: Str) -> Str {
   if version.strip_prefix("v") is some(rest) and starts_with_digit(rest) { rest } else { version }
 }
 
+fn split_into_runs(version: Str) -> List<[u8]> {
+  version.bytes.chunks_by(byte => (byte.is_digit(), byte.is_letter()))
+}
+
+// Whether the word at this place has a number of its own, as in 3.14.0a1 or 1.0-b.2.
+fn is_numbered_at(runs: [[u8]], at: Size) -> Bool {
+  is_number_at(runs, at + 1)
+    or (not is_number_at(runs, at - 1) and is_number_at(runs, at + 2) and runs[at + 1] == ".")
+}
+
 fn is_number_at(runs: [[u8]], at: Int) -> Bool {
   runs.get(at) is some(run) and starts_with_digit(run)
 }
@@ -145,16 +166,20 @@ fn number_part(digits: Str) -> Part {
   Part { rank: Int(Rank.number), weight: significant.size, text: significant }
 }
 
-// A word that begins a version is a name, as Dart's beta and dev are. A lone letter only marks a
-// pre-release if it's numbered, as in 3.14.0a1 or 1.0-b.2. OpenSSL's 1.1.1a comes after 1.1.1, and
-// so does a package of it such as 1.1.1a-2.
+// A word that begins a version is a name, as Dart's beta and dev are.
 fn word_part(word: Str, is_first: Bool, is_numbered: Bool) -> Part {
   claim is_part_of(result, word_piece(word, is_first, is_numbered))
 
-  can_be_stage = not is_first and (word.size > 1 or is_numbered)
-  if can_be_stage and stages.find_where(words => words.has(word)) is some(stage) {
+  if not is_first and stage_of(word, is_numbered) is some(stage) {
     Part { rank: Int(Rank.pre_release), weight: stage }
   } else {
     Part { rank: Int(Rank.word), text: word }
   }
+}
+
+// A lone letter only marks a pre-release if it's numbered. OpenSSL's 1.1.1a comes after 1.1.1, and
+// so does a package of it such as 1.1.1a-2.
+fn stage_of(word: [u8], is_numbered: Bool) -> Int? {
+  if word.size == 1 and not is_numbered { return none }
+  stages.find_where(words => words.any(known => known.bytes == word))
 }
