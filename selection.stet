@@ -83,32 +83,19 @@ pub fn select(
 
   var axis = Axis { name }
   for at, version in oldest_first {
-    invariant axis.warning is none or at == oldest_first.size
-    invariant if axis.warning is none {
-      axis.versions == oldest_first[..at].filter(
-        earlier => not has_ended(table.end_of_life(name, earlier), run_date)
-      )
-    }
+    invariant axis.versions == oldest_first[..at].filter(
+      earlier => not has_ended(table.end_of_life(name, earlier), run_date)
+    )
 
     invariant is_ascending(dropped_versions(axis))
       and every dropped in axis.dropped { oldest_first[..at].has(dropped.version) }
 
-    is_last_chance = is_required and axis.versions.is_empty() and at == oldest_first.size - 1
     match table.end_of_life(name, version) {
       none => {
         axis.versions.push(version)
         axis.undated.push(version)
       }
       some(end) if is_supported(end.date, run_date) => axis.versions.push(version)
-      some(end) if is_last_chance => {
-        axis.versions.push(version)
-        axis.warning = Warning {
-          axis: name,
-          version,
-          end_of_life: end.date,
-          release_line: end.release_line,
-        }
-      }
       some(end) => axis.dropped.push(Dropped {
         axis: name,
         version,
@@ -118,7 +105,21 @@ pub fn select(
     }
   }
 
+  if is_required and axis.versions.is_empty() { axis.keep_last_resort() }
   axis
+}
+
+// Takes back one version that was left out, so that a required axis isn't empty.
+fn Axis.keep_last_resort(edit self) {
+  if @dropped.pop() is some(newest) {
+    @versions.push(newest.version)
+    @warning = Warning {
+      axis: @name,
+      version: newest.version,
+      end_of_life: newest.end_of_life,
+      release_line: newest.release_line,
+    }
+  }
 }
 
 // A version is no longer supported on the day of its end of life.
