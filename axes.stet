@@ -31,12 +31,14 @@ pub type Reason = problems.Reason
 
 // Returns one axis for each name, in the order given, without the versions whose end of life is on
 // or before the run date. A required axis is never empty, and an optional one may be. A name that's
-// in both lists is required.
+// in both lists is required. With `skip_pre_releases`, pre-releases are left out too, unless a
+// required axis lists nothing else.
 pub fn build(
   folder: grants.Readable,
   run_date: time.Date,
   required: [Text],
   optional: [Text] = [],
+  skip_pre_releases: Bool = false,
 ) -> List<Axis> fails Problem uses files.read {
   // It reads only the table and the lists that were asked for.
   claim before grants.Readable.read(_, path, _) {
@@ -88,7 +90,7 @@ pub fn build(
 
   var built = List<Axis>()
   for name in without_repeats(required + optional) {
-    built.push(read_axis(folder, name, required.has(name), table, run_date))
+    built.push(read_axis(folder, name, required.has(name), table, run_date, skip_pre_releases))
   }
 
   built
@@ -115,6 +117,7 @@ fn read_axis(
   is_required: Bool,
   table: Table,
   run_date: time.Date,
+  skip_pre_releases: Bool,
 ) -> Axis {
   claim if succeeds {
     result.name == name and matches_file(result, is_required, table, run_date)
@@ -131,7 +134,7 @@ fn read_axis(
 
   listed = version_list.parse(path, read_text(folder, path))
   if is_required and listed.is_empty() { fail Problem { path, line: 1, reason: :no_versions } }
-  selection.select(name, listed, is_required, table, run_date)
+  selection.select(name, listed, is_required, table, run_date, skip_pre_releases)
 }
 
 fn read_text(folder: grants.Readable, path: Str) -> Text {

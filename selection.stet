@@ -2,15 +2,16 @@
 
 import time
 import ./dates { EndOfLife, Table, is_true_of_line }
-import ./version { in_version_order }
+import ./version { in_version_order, is_pre_release }
 import ./version_order { is_ascending, is_no_newer }
 
 // Each list runs from the oldest version to the newest. The undated ones are in `versions` too, and
-// so is the one that the warning is about.
+// so is the one that the warning is about. The skipped ones are pre-releases that haven't ended.
 pub data Axis {
   name: Text,
   versions: List<Text> = [],
   dropped: List<Dropped> = [],
+  skipped: List<Text> = [],
   undated: List<Text> = [],
   warning: Warning? = none,
 }
@@ -41,18 +42,27 @@ fn why_ended(end_of_life: time.Date, release_line: Text?) -> LogLine {
   }
 }
 
-// Returns a line for each version that was dropped or is undated, and then the warning, if any.
+// Returns a line for each version that was dropped, was skipped or is undated, and then the
+// warning, if any.
 pub fn Axis.report(self) -> List<LogLine> uses nothing {
-  claim result.size == @dropped.size + @undated.size + Int(@warning is not none)
+  spec left_out = @dropped.size + @skipped.size
+
+  claim result.size == left_out + @undated.size + Int(@warning is not none)
   claim every at, dropped in @dropped { result[at] == "{dropped}" }
-  claim every at, version in @undated { result[@dropped.size + at] == undated_line(@name, version) }
+  claim every at, version in @skipped { result[@dropped.size + at] == skipped_line(@name, version) }
+  claim every at, version in @undated { result[left_out + at] == undated_line(@name, version) }
   claim if @warning is some(warning) { result[result.size - 1] == "warning: {warning}" }
 
   var lines = List<LogLine>()
   for dropped in @dropped { lines.push("{dropped}") }
+  for version in @skipped { lines.push(skipped_line(@name, version)) }
   for version in @undated { lines.push(undated_line(@name, version)) }
   if @warning is some(warning) { lines.push("warning: {warning}") }
   lines
+}
+
+fn skipped_line(axis: Str, version: Str) -> LogLine {
+  "skipped {axis} {version}: it's a pre-release"
 }
 
 fn undated_line(axis: Str, version: Str) -> LogLine {
@@ -66,6 +76,7 @@ pub fn select(
   is_required: Bool,
   table: Table,
   run_date: time.Date,
+  skip_pre_releases: Bool,
 ) -> Axis {
   claim result.name == name
   claim if is_required and not listed.is_empty() { not result.versions.is_empty() }
@@ -90,27 +101,29 @@ pub fn select(
     invariant is_ascending(dropped_versions(axis))
       and every dropped in axis.dropped { oldest_first[..at].has(dropped.version) }
 
-    match table.end_of_life(name, version) {
-      none => {
-        axis.versions.push(version)
-        axis.undated.push(version)
-      }
-      some(end) if is_supported(end.date, run_date) => axis.versions.push(version)
-      some(end) => axis.dropped.push(Dropped {
+    end_of_life = table.end_of_life(name, version)
+    if end_of_life is some(end) and not is_supported(end.date, run_date) {
+      axis.dropped.push(Dropped {
         axis: name,
         version,
         end_of_life: end.date,
         release_line: end.release_line,
       })
+    } else if skip_pre_releases and is_pre_release(version) {
+      axis.skipped.push(version)
+    } else {
+      axis.versions.push(version)
+      if end_of_life is none { axis.undated.push(version) }
     }
   }
 
-  if is_required and axis.versions.is_empty() { axis.keep_last_resort() }
+  if is_required and axis.versions.is_empty() { axis.keep_last_resort(table) }
   axis
 }
 
-// Takes back one version that was left out, so that a required axis isn't empty.
-fn Axis.keep_last_resort(edit self) {
+// Takes back one version that was left out, so that a required axis isn't empty. One that has ended
+// comes first, since the caller asked for the others to be skipped.
+fn Axis.keep_last_resort(edit self, table: Table) {
   if @dropped.pop() is some(newest) {
     @versions.push(newest.version)
     @warning = Warning {
@@ -119,6 +132,9 @@ fn Axis.keep_last_resort(edit self) {
       end_of_life: newest.end_of_life,
       release_line: newest.release_line,
     }
+  } else if @skipped.pop() is some(newest) {
+    @versions.push(newest)
+    if table.end_of_life(@name, newest) is none { @undated.push(newest) }
   }
 }
 

@@ -19,6 +19,7 @@ fn node(listed: Str, run_date: Str, is_required: Bool = true) -> Axis {
     is_required,
     dates.parse(rows),
     date(run_date),
+    skip_pre_releases: false,
   )
 }
 
