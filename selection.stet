@@ -6,7 +6,7 @@ import ./version { in_version_order, is_pre_release }
 import ./version_order { is_ascending, is_no_newer }
 
 // Each list runs from the oldest version to the newest. The undated ones are in `versions` too, and
-// so is the one that the warning is about. The skipped ones are pre-releases that haven't ended.
+// so is one that a warning is about. The skipped ones are pre-releases that haven't ended.
 pub data Axis {
   name: Text,
   versions: List<Text> = [],
@@ -14,6 +14,9 @@ pub data Axis {
   skipped: List<Text> = [],
   undated: List<Text> = [],
   warning: Warning? = none,
+
+  // A pre-release that would have been skipped, and was kept because a required axis had no other.
+  kept_pre_release: Text? = none,
 }
 
 // A version that was left out, since its end of life is on or before the run date. If a release
@@ -42,21 +45,27 @@ fn why_ended(end_of_life: time.Date, release_line: Text?) -> LogLine {
   }
 }
 
-// Returns a line for each version that was dropped, was skipped or is undated, and then the
-// warning, if any.
+// Returns a line for each version that was dropped, was skipped or is undated, and then any
+// warning.
 pub fn Axis.report(self) -> List<LogLine> uses nothing {
   spec left_out = @dropped.size + @skipped.size
+  spec warnings = Int(@kept_pre_release is not none) + Int(@warning is not none)
 
-  claim result.size == left_out + @undated.size + Int(@warning is not none)
+  claim result.size == left_out + @undated.size + warnings
   claim every at, dropped in @dropped { result[at] == "{dropped}" }
   claim every at, version in @skipped { result[@dropped.size + at] == skipped_line(@name, version) }
   claim every at, version in @undated { result[left_out + at] == undated_line(@name, version) }
+  claim if @kept_pre_release is some(version) {
+    result[left_out + @undated.size] == kept_pre_release_line(@name, version)
+  }
+
   claim if @warning is some(warning) { result[result.size - 1] == "warning: {warning}" }
 
   var lines = List<LogLine>()
   for dropped in @dropped { lines.push("{dropped}") }
   for version in @skipped { lines.push(skipped_line(@name, version)) }
   for version in @undated { lines.push(undated_line(@name, version)) }
+  if @kept_pre_release is some(version) { lines.push(kept_pre_release_line(@name, version)) }
   if @warning is some(warning) { lines.push("warning: {warning}") }
   lines
 }
@@ -67,6 +76,10 @@ fn skipped_line(axis: Str, version: Str) -> LogLine {
 
 fn undated_line(axis: Str, version: Str) -> LogLine {
   "kept {axis} {version}: it has no end-of-life date"
+}
+
+fn kept_pre_release_line(axis: Str, version: Str) -> LogLine {
+  "warning: kept {axis} {version} so that the axis isn't empty, but it's a pre-release"
 }
 
 // `listed` may be in any order.
@@ -135,6 +148,7 @@ fn Axis.keep_last_resort(edit self, table: Table) {
   } else if @skipped.pop() is some(newest) {
     @versions.push(newest)
     if table.end_of_life(@name, newest) is none { @undated.push(newest) }
+    @kept_pre_release = newest
   }
 }
 

@@ -97,12 +97,17 @@ test "a required axis keeps a version that has ended sooner than one that it can
   ]
 }
 
-test "a required axis that has nothing else keeps its newest pre-release" {
+test "a required axis that has nothing else keeps its newest pre-release, with a warning" {
   dated = skipping(python_rows, "3.14.0rc2 3.14.0rc1")
   expect dated.versions == ["3.14.0rc2"] and dated.skipped == ["3.14.0rc1"]
-  expect dated.undated.is_empty()
+  expect dated.undated.is_empty() and dated.kept_pre_release == "3.14.0rc2"
 
   undated = skipping(python_rows, "3.15.0a1 3.14.0rc2")
   expect undated.versions == ["3.15.0a1"] and undated.skipped == ["3.14.0rc2"]
   expect undated.undated == ["3.15.0a1"]
+  expect report(undated) == [
+    "skipped python 3.14.0rc2: it's a pre-release",
+    "kept python 3.15.0a1: it has no end-of-life date",
+    "warning: kept python 3.15.0a1 so that the axis isn't empty, but it's a pre-release",
+  ]
 }
