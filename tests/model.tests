@@ -4,8 +4,14 @@ import axes
 import grants
 import time
 
-// The versions from oldest to newest, which isn't their order as text.
-const known: List<Text> = ["3.9", "3.10rc1", "3.10", "3.10.2", "10"]
+// Two sets of versions from oldest to newest, which isn't their order as text. In the second, both
+// the oldest and the newest are pre-releases.
+const version_sets: List<List<Text>> = [
+  ["3.9", "3.10rc1", "3.10", "3.10.2", "10"],
+  ["3.9b1", "3.9", "3.10rc1", "3.10+dev", "nightly"],
+]
+
+const pre_releases: List<Text> = ["3.9b1", "3.10rc1", "nightly"]
 
 // The run date is the first of a year, so that a comparison of months or days would be wrong.
 const run_date = time.Date { year: 2027, month: 1, day: 1 }
@@ -18,37 +24,52 @@ table Status    | end_of_life: Str {
   ends_tomorrow | "2027-01-02"
 }
 
+// The versions that the files may have, and what the caller asks for.
+data Call { known: List<Text>, is_required: Bool, skip_pre_releases: Bool }
+
 // What a caller is told about an axis.
 data Outcome {
   versions: List<Text> = [],
   dropped: List<Text> = [],
+  skipped: List<Text> = [],
   undated: List<Text> = [],
   warned: List<Text> = [],
+  kept_pre_release: Text? = none,
 }
 
-fn modeled(statuses: [Status], is_required: Bool) -> Outcome {
-  var outcome = Outcome {}
+fn modeled(statuses: [Status], call: Call) -> Outcome {
+  var outcome = Outcome {}, without_date = List<Text>()
   for at, status in statuses {
+    version = call.known[at]
+    is_unwanted = call.skip_pre_releases and pre_releases.has(version)
     match status {
       :unlisted => {}
-      :undated | :ends_tomorrow => outcome.versions.push(known[at])
-      :ended_before | :ends_today => outcome.dropped.push("{known[at]} {status.end_of_life}")
+      :undated | :ends_tomorrow if is_unwanted => outcome.skipped.push(version)
+      :undated | :ends_tomorrow => outcome.versions.push(version)
+      :ended_before | :ends_today => outcome.dropped.push("{version} {status.end_of_life}")
     }
 
-    if status is :undated { outcome.undated.push(known[at]) }
+    if status is :undated { without_date.push(version) }
   }
 
-  if is_required and outcome.versions.is_empty() and outcome.dropped.pop() is some(newest) {
+  if call.is_required and outcome.versions.is_empty() and outcome.dropped.pop() is some(newest) {
     outcome.versions.push(newest.cut(' ').0)
     outcome.warned.push(newest)
   }
 
+  if call.is_required and outcome.versions.is_empty() and outcome.skipped.pop() is some(newest) {
+    outcome.versions.push(newest)
+    outcome.kept_pre_release = newest
+  }
+
+  outcome.undated = without_date.filter(version => outcome.versions.has(version))
   outcome
 }
 
 // The files have the versions in the given order. The table also has long-past dates for the same
 // versions of another axis.
-fn built(statuses: [Status], is_required: Bool, order: [Int]) -> List<axes.Axis> {
+fn built(statuses: [Status], call: Call, order: [Int]) -> List<axes.Axis> {
+  known = call.known
   var list = "", rows = "axis,version,end_of_life\n"
   for at in order {
     if statuses[at] is not :unlisted { list.add("{known[at]}\n") }
@@ -59,10 +80,10 @@ fn built(statuses: [Status], is_required: Bool, order: [Int]) -> List<axes.Axis>
   var disk = axes.fake_disk("ci", [("lang.txt", list), ("end-of-life.csv", rows)])
   with Fs, Disk, FileInfo, FileControl = edit disk {
     folder = grants.readable("ci")
-    if is_required {
-      axes.build(folder, run_date, ["lang"])
+    if call.is_required {
+      axes.build(folder, run_date, ["lang"], [], call.skip_pre_releases)
     } else {
-      axes.build(folder, run_date, [], ["lang"])
+      axes.build(folder, run_date, [], ["lang"], call.skip_pre_releases)
     }
   }
 }
@@ -71,31 +92,35 @@ fn outcome_of(axis: axes.Axis) -> Outcome {
   Outcome {
     versions: axis.versions,
     dropped: axis.dropped.map(dropped => "{dropped.version} {dropped.end_of_life}"),
+    skipped: axis.skipped,
     undated: axis.undated,
     warned: if axis.warning is some(warning) {
       ["{warning.version} {warning.end_of_life}"]
     } else {
       []
     },
+    kept_pre_release: axis.kept_pre_release,
   }
 }
 
 test "every mix of five versions' dates gives the model's axis, however the files are ordered" {
-  is_required = each(true, false)
+  call = Call {
+    known: each(version_sets),
+    is_required: each(true, false),
+    skip_pre_releases: each(false, true),
+  }
+
   first = each(Status.all)
   for mix in 0..625 {
     statuses = [first] + [1, 5, 25, 125].map(place => Status.all[mix / place % 5])
-    if is_required and statuses.all(status => status is :unlisted) {
-      expect built(statuses, is_required, [0, 1, 2, 3, 4]) fails axes.Problem {
-        reason: :no_versions,
-        ..,
-      }
+    if call.is_required and statuses.all(status => status is :unlisted) {
+      expect built(statuses, call, [0, 1, 2, 3, 4]) fails axes.Problem { reason: :no_versions, .. }
 
       continue
     }
 
-    matrix = built(statuses, is_required, [4, 1, 0, 3, 2])
-    expect matrix.map(outcome_of) == [modeled(statuses, is_required)]
-    expect matrix == built(statuses, is_required, [2, 3, 0, 1, 4])
+    matrix = built(statuses, call, [4, 1, 0, 3, 2])
+    expect matrix.map(outcome_of) == [modeled(statuses, call)]
+    expect matrix == built(statuses, call, [2, 3, 0, 1, 4])
   }
 }
