@@ -10,10 +10,11 @@ import time
 
 // Prints a test matrix as JSON.
 data Options {
-  folder: cli.File,      // the folder that has the version lists and end-of-life.csv
-  run_date: time.Date,   // as in 2027-01-07
-  required: List<Text>,  // the axes that mustn't be empty
-  optional: List<Text>,  // an axis that may be empty
+  folder: cli.File,         // the folder that has the version lists and end-of-life.csv
+  run_date: time.Date,      // as in 2027-01-07
+  required: List<Text>,     // the axes that mustn't be empty
+  optional: List<Text>,     // an axis that may be empty
+  skip_pre_releases: Bool,  // leave out release candidates, nightlies and the like
 }
 
 Options is cli.Cli {
@@ -23,7 +24,9 @@ Options is cli.Cli {
 fn main() -> u8 {
   options = cli.read<Options>("matrix") catch error { return cli.report(error) }
   folder = grants.readable(options.folder.path())
-  matrix = axes.build(folder, options.run_date, options.required, options.optional) catch problem {
+  matrix = axes.build(
+    folder, options.run_date, options.required, options.optional, options.skip_pre_releases,
+  ) catch problem {
     Log.line("in {options.folder.path()}: {problem}")
     return 1
   }

@@ -22,6 +22,22 @@ END
 ./matrix versions 2027-01-07 postgres --optional mysql > out 2> log
 test "$(cat out)" = '{"postgres":["15","17"],"mysql":[]}'
 
+printf 'nightly\nstable\nbeta\n1.85.0\n' > versions/rust.txt
+printf '25.0.0-rc.1\n24.1.0\n' > versions/node.txt
+./matrix versions 2027-01-07 --skip-pre-releases rust --optional node > out 2>&1
+diff - out <<'END'
+skipped rust beta: it's a pre-release
+skipped rust nightly: it's a pre-release
+kept rust 1.85.0: it has no end-of-life date
+kept rust stable: it has no end-of-life date
+skipped node 25.0.0-rc.1: it's a pre-release
+kept node 24.1.0: it has no end-of-life date
+{"rust":["1.85.0","stable"],"node":["24.1.0"]}
+END
+
+./matrix versions 2027-01-07 rust --optional node > out 2> log
+test "$(cat out)" = '{"rust":["1.85.0","beta","nightly","stable"],"node":["24.1.0","25.0.0-rc.1"]}'
+
 expect_problem() {
   status=0
   ./matrix versions 2027-01-07 "$1" > out 2> log || status=$?
@@ -62,3 +78,10 @@ echo 'long,1.2.*,2020-01-01' >> versions/end-of-life.csv
 echo "long,$(cat versions/long.txt).0.*,none" >> versions/end-of-life.csv
 timeout 60 ./matrix versions 2027-01-07 --optional long > out 2> log
 test "$(cat out)" = '{"long":[]}'
+
+# All of 200,000 versions are pre-releases, and the newest has its word after a million numbers.
+seq 199999 | sed 's/.*/1.0rc&/' > versions/candidates.txt
+echo "$(cat versions/long.txt)rc1" >> versions/candidates.txt
+timeout 60 ./matrix versions 2027-01-07 --skip-pre-releases candidates > out 2> log
+echo "{\"candidates\":[\"$(cat versions/long.txt)rc1\"]}" | cmp - out
+test "$(grep -c '^skipped' log)" = 199999
