@@ -3,8 +3,8 @@
 part proofs/version
 
 import ./version_order {
-  Piece, are_earlier, is_ascending, is_earlier, is_name, is_no_newer, is_older, pieces_before,
-  pieces_of, runs_of, without_last_zeros, word_piece,
+  Piece, are_earlier, has_pre_release_word, is_ascending, is_earlier, is_name, is_no_newer,
+  is_older, is_stage_at, pieces_before, pieces_of, runs_of, without_last_zeros, word_piece,
 }
 
 // The words for each stage before a release, from the earliest stage to the latest.
@@ -57,9 +57,18 @@ pub spec fn is_valid_version(text: [u8]) -> Bool {
 
 // A guess from the spelling. Unlike in the order, a stage's word counts at the start too.
 pub fn is_pre_release(version: Str) -> Bool {
+  claim result == has_pre_release_word(version)
+
   lowercase = version.lower_ascii()
   runs = split_into_runs(without_leading_v(lowercase))
+  prove without_leading_v(lowercase) == version_order.bare(version)
+  prove runs == runs_of(version)
+
   for at, run in runs {
+    invariant every earlier in 0..at {
+      not runs[earlier].has('+') and not is_stage_at(runs_of(version), earlier)
+    }
+
     if run.has('+') { return false }
     if stage_of(run, is_numbered_at(runs, at)) is not none { return true }
   }
@@ -180,6 +189,11 @@ fn word_part(word: Str, is_first: Bool, is_numbered: Bool) -> Part {
 // A lone letter only marks a pre-release if it's numbered. OpenSSL's 1.1.1a comes after 1.1.1, and
 // so does a package of it such as 1.1.1a-2.
 fn stage_of(word: [u8], is_numbered: Bool) -> Int? {
+  claim match word_piece(word, false, is_numbered) {
+    :pre_release(stage) => result == stage
+    else => result is none
+  }
+
   if word.size == 1 and not is_numbered { return none }
   stages.find_where(words => words.any(known => known.bytes == word))
 }

@@ -1,5 +1,5 @@
-// The order of versions as README.md and NOTES.md give it, for claims. It shares nothing with
-// order_key, so that one slip can't change both.
+// The order of versions, and which are pre-releases, as README.md and NOTES.md give them, for
+// claims. It shares nothing with version.stet's code, so that one slip can't change both.
 
 // 3.10rc1 is number(3), number(10), pre_release(7), number(1) and end.
 pub spec type Piece = pre_release(Int) | end | build | word(List<u8>) | number(Int)
@@ -41,6 +41,20 @@ pub spec fn is_earlier(a: Piece, b: Piece) -> Bool {
 }
 
 pub spec fn is_name(version: [u8]) -> Bool { not has_digit_at(bare(version), 0) }
+
+// Before any +, a whole run of letters is a stage's word, even if it's the first.
+pub spec fn has_pre_release_word(version: [u8]) -> Bool {
+  opaque
+
+  runs = runs_of(version)
+  any at in 0..runs.size {
+    is_stage_at(runs, at) and every earlier in 0..at { not runs[earlier].has('+') }
+  }
+}
+
+pub spec fn is_stage_at(runs: [List<u8>], at: Int) -> Bool {
+  0 <= at < runs.size and word_piece(runs[at], false, has_own_number(runs, at)) is :pre_release(_)
+}
 
 pub spec fn pieces_of(version: [u8]) -> [Piece] {
   runs = runs_of(version)
