@@ -31,8 +31,8 @@ pub type Reason = problems.Reason
 
 // Returns one axis for each name, in the order given, without the versions whose end of life is on
 // or before the run date. A required axis is never empty, and an optional one may be. A name that's
-// in both lists is required. With `skip_pre_releases`, pre-releases are left out too, unless a
-// required axis lists nothing else.
+// in both lists is required. With `skip_pre_releases`, it also leaves out the pre-releases that
+// haven't ended, though a required axis that lists nothing else keeps the newest.
 pub fn build(
   folder: grants.Readable,
   run_date: time.Date,
@@ -72,9 +72,14 @@ pub fn build(
   claim if succeeds {
     any read_table returned table_read {
       matches_table_file(table_read) and every axis in result {
-        matches_file(axis, required.has(axis.name), table_read, run_date)
+        matches_file(axis, required.has(axis.name), table_read, run_date, skip_pre_releases)
       }
     }
+  }
+
+  // A caller that doesn't ask has nothing skipped, and so no new line in its report.
+  claim if succeeds and not skip_pre_releases {
+    every axis in result { axis.skipped.is_empty() and axis.kept_pre_release is none }
   }
 
   // There's no matrix if a file is missing, unreadable or malformed.
@@ -120,7 +125,11 @@ fn read_axis(
   skip_pre_releases: Bool,
 ) -> Axis {
   claim if succeeds {
-    result.name == name and matches_file(result, is_required, table, run_date)
+    result.name == name and matches_file(result, is_required, table, run_date, skip_pre_releases)
+  }
+
+  claim if succeeds and not skip_pre_releases {
+    result.skipped.is_empty() and result.kept_pre_release is none
   }
 
   claim if succeeds and is_required { not result.versions.is_empty() }
@@ -183,7 +192,13 @@ spec fn matches_table_file(table: Table) -> Bool {
 }
 
 // The axis's own file has been read, and the axis follows the rules for the versions in it.
-spec fn matches_file(axis: Axis, is_required: Bool, table: Table, run_date: time.Date) -> Bool {
+spec fn matches_file(
+  axis: Axis,
+  is_required: Bool,
+  table: Table,
+  run_date: time.Date,
+  skip_pre_releases: Bool,
+) -> Bool {
   any read_text(_, path) returned text {
     path == "{axis.name}.txt"
       and selection.follows_rules(
@@ -192,6 +207,7 @@ spec fn matches_file(axis: Axis, is_required: Bool, table: Table, run_date: time
         is_required,
         table,
         run_date,
+        skip_pre_releases,
       )
   }
 }

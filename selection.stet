@@ -3,7 +3,7 @@
 import time
 import ./dates { EndOfLife, Table, is_true_of_line }
 import ./version { in_version_order, is_pre_release }
-import ./version_order { is_ascending, is_no_newer }
+import ./version_order { has_pre_release_word, is_ascending, is_no_newer }
 
 // Each list runs from the oldest version to the newest. The undated ones are in `versions` too, and
 // so is one that a warning is about. The skipped ones are pre-releases that haven't ended.
@@ -99,20 +99,54 @@ pub fn select(
   claim keeps_supported(result, listed, table, run_date)
   claim explains_drops(result, listed, table, run_date)
   claim limits_ended(result, listed, is_required, table, run_date)
+  claim explains_skips(result, listed, table, run_date, skip_pre_releases)
+  claim limits_pre_releases(result, listed, is_required, table, run_date, skip_pre_releases)
   claim names_true_lines(result, table)
   claim is_in_order(result)
-  claim follows_rules(result, listed, is_required, table, run_date)
+  claim follows_rules(result, listed, is_required, table, run_date, skip_pre_releases)
+
+  var axis = classify(name, listed, table, run_date, skip_pre_releases)
+  if is_required and axis.versions.is_empty() { axis.keep_last_resort(table) }
+  axis
+}
+
+// Returns the axis as it would be if it were optional.
+fn classify(
+  name: Str,
+  listed: [Text],
+  table: Table,
+  run_date: time.Date,
+  skip_pre_releases: Bool,
+) -> Axis {
+  claim result.name == name
+  claim is_drawn_from(result, listed)
+  claim keeps_supported(result, listed, table, run_date)
+  claim explains_drops(result, listed, table, run_date)
+  claim limits_ended(result, listed, false, table, run_date)
+  claim explains_skips(result, listed, table, run_date, skip_pre_releases)
+  claim limits_pre_releases(result, listed, false, table, run_date, skip_pre_releases)
+  claim names_true_lines(result, table)
+  claim is_in_order(result)
 
   oldest_first = in_version_order(listed)
 
   var axis = Axis { name }
   for at, version in oldest_first {
+    invariant axis.versions.size + axis.dropped.size + axis.skipped.size == at
     invariant axis.versions == oldest_first[..at].filter(
       earlier => not has_ended(table.end_of_life(name, earlier), run_date)
+        and not (skip_pre_releases and has_pre_release_word(earlier))
     )
 
-    invariant is_ascending(dropped_versions(axis))
-      and every dropped in axis.dropped { oldest_first[..at].has(dropped.version) }
+    invariant axis.skipped == oldest_first[..at].filter(
+      earlier => skip_pre_releases and is_skippable(name, earlier, table, run_date)
+    )
+
+    invariant dropped_versions(axis)
+      == oldest_first[..at].filter(earlier => has_ended(table.end_of_life(name, earlier), run_date))
+
+    invariant axis.undated == axis.versions.filter(kept => table.end_of_life(name, kept) is none)
+    invariant explains_drops(axis, oldest_first[..at], table, run_date)
 
     end_of_life = table.end_of_life(name, version)
     if end_of_life is some(end) and not is_supported(end.date, run_date) {
@@ -130,7 +164,6 @@ pub fn select(
     }
   }
 
-  if is_required and axis.versions.is_empty() { axis.keep_last_resort(table) }
   axis
 }
 
@@ -163,6 +196,7 @@ pub spec fn follows_rules(
   is_required: Bool,
   table: Table,
   run_date: time.Date,
+  skip_pre_releases: Bool,
 ) -> Bool {
   opaque
 
@@ -170,6 +204,8 @@ pub spec fn follows_rules(
     and keeps_supported(axis, listed, table, run_date)
     and explains_drops(axis, listed, table, run_date)
     and limits_ended(axis, listed, is_required, table, run_date)
+    and explains_skips(axis, listed, table, run_date, skip_pre_releases)
+    and limits_pre_releases(axis, listed, is_required, table, run_date, skip_pre_releases)
     and names_true_lines(axis, table)
     and is_in_order(axis)
 }
@@ -184,13 +220,16 @@ spec fn has_ended(end_of_life: EndOfLife?, run_date: time.Date) -> Bool {
 // No version is made up, and none is counted twice.
 spec fn is_drawn_from(axis: Axis, listed: [Text]) -> Bool {
   (every version in axis.versions { listed.has(version) })
-    and axis.versions.size + axis.dropped.size == listed.size
+    and axis.versions.size + axis.dropped.size + axis.skipped.size == listed.size
 }
 
-// Every version that hasn't ended is kept, and just those without a date are listed as undated.
+// Every version that hasn't ended is kept or is listed as skipped. Of those that are kept, just the
+// ones without a date are listed as undated.
 spec fn keeps_supported(axis: Axis, listed: [Text], table: Table, run_date: time.Date) -> Bool {
   (every version in listed {
-    has_ended(table.end_of_life(axis.name, version), run_date) or axis.versions.has(version)
+    has_ended(table.end_of_life(axis.name, version), run_date)
+      or axis.versions.has(version)
+      or axis.skipped.has(version)
   })
     and axis.undated
       == axis.versions.filter(version => table.end_of_life(axis.name, version) is none)
@@ -199,7 +238,9 @@ spec fn keeps_supported(axis: Axis, listed: [Text], table: Table, run_date: time
 // Every version that's left out has an explanation, and every explanation is true.
 spec fn explains_drops(axis: Axis, listed: [Text], table: Table, run_date: time.Date) -> Bool {
   (every version in listed {
-    axis.versions.has(version) or any dropped in axis.dropped { dropped.version == version }
+    axis.versions.has(version)
+      or axis.skipped.has(version)
+      or any dropped in axis.dropped { dropped.version == version }
   })
     and every dropped in axis.dropped {
       dropped.axis == axis.name
@@ -212,7 +253,7 @@ spec fn explains_drops(axis: Axis, listed: [Text], table: Table, run_date: time.
 }
 
 // Without a warning, no version that has ended is kept. With one, the axis is required, all of its
-// versions have ended, and only the newest is kept.
+// versions have ended or are skipped, and only the newest that has ended is kept.
 spec fn limits_ended(
   axis: Axis,
   listed: [Text],
@@ -230,11 +271,55 @@ spec fn limits_ended(
       and table.end_of_life(axis.name, warning.version) is some(end)
       and end.date == warning.end_of_life
       and end.release_line == warning.release_line
+      and has_ended(end, run_date)
       and every version in listed {
-        has_ended(table.end_of_life(axis.name, version), run_date)
-          and is_no_newer(version, warning.version)
+        if has_ended(table.end_of_life(axis.name, version), run_date) {
+          is_no_newer(version, warning.version)
+        } else {
+          axis.skipped.has(version)
+        }
       }
   }
+}
+
+// Nothing is skipped unless the caller asked, and then only a pre-release that hasn't ended.
+spec fn explains_skips(
+  axis: Axis,
+  listed: [Text],
+  table: Table,
+  run_date: time.Date,
+  skip_pre_releases: Bool,
+) -> Bool {
+  every version in axis.skipped {
+    skip_pre_releases and listed.has(version) and is_skippable(axis.name, version, table, run_date)
+  }
+}
+
+// A caller that asked gets no version that could be skipped, unless it's named as kept. Then the
+// axis is required, all of its versions could be skipped, and only the newest is kept.
+spec fn limits_pre_releases(
+  axis: Axis,
+  listed: [Text],
+  is_required: Bool,
+  table: Table,
+  run_date: time.Date,
+  skip_pre_releases: Bool,
+) -> Bool {
+  match axis.kept_pre_release {
+    none => every version in axis.versions {
+      not (skip_pre_releases and is_skippable(axis.name, version, table, run_date))
+    }
+    some(kept) => skip_pre_releases
+      and is_required
+      and axis.versions == [kept]
+      and every version in listed {
+        is_skippable(axis.name, version, table, run_date) and is_no_newer(version, kept)
+      }
+  }
+}
+
+spec fn is_skippable(axis: Str, version: Str, table: Table, run_date: time.Date) -> Bool {
+  has_pre_release_word(version) and not has_ended(table.end_of_life(axis, version), run_date)
 }
 
 // Nobody is told that a release line has ended unless the version is on it and the table says so.
@@ -252,6 +337,7 @@ spec fn names_true_lines(axis: Axis, table: Table) -> Bool {
 spec fn is_in_order(axis: Axis) -> Bool {
   is_ascending(axis.versions)
     and is_ascending(dropped_versions(axis))
+    and is_ascending(axis.skipped)
     and is_ascending(axis.undated)
 }
 

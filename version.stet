@@ -59,6 +59,9 @@ pub spec fn is_valid_version(text: [u8]) -> Bool {
 pub fn is_pre_release(version: Str) -> Bool {
   claim result == has_pre_release_word(version)
 
+  // A release that's written with numbers alone is never taken for one.
+  claim if result { version.bytes.any(byte => byte.is_letter()) }
+
   lowercase = version.lower_ascii()
   runs = split_into_runs(without_leading_v(lowercase))
   prove without_leading_v(lowercase) == version_order.bare(version)
