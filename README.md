@@ -53,20 +53,41 @@ On 2027-01-07, that prints:
 |-|-|
 | `name` | The axis's name |
 | `versions` | The versions to test, oldest first |
-| `dropped` | Each version that was left out, with its `end_of_life`, and the `release_line` that gave that date, such as "3.9", or none if its own row did |
+| `dropped` | Each version that was left out because it has ended, with its `end_of_life`, and the `release_line` that gave that date, such as "3.9", or none if its own row did |
+| `skipped` | The pre-releases that were left out because you asked, oldest first |
 | `undated` | Those of `versions` that no row covers, or whose closest row says `none` |
-| `warning` | If every version of a required axis is past its end of life, the newest, which is kept. It has the same fields as a dropped one |
+| `warning` | If every version of a required axis is past its end of life or is skipped, the newest that has ended, which is kept. It has the same fields as a dropped one |
+| `kept_pre_release` | If every version of a required axis would be skipped, the newest, which is kept |
 
-`report()` puts the last three into words. The names that you pass are required. Pass an axis that may come back empty as `optional: ["mysql"]`.
+`report()` puts the last five into words. The names that you pass are required. Pass an axis that may come back empty as `optional: ["mysql"]`.
 
 If a file is missing or malformed, `build` fails with a `Problem`, which has its `path` within the folder, the `line` and a `reason`. It prints as `"python.txt", line 2: expected a version, but found "3.12,"`.
 
 Versions are compared a part at a time, numbers by value, and names come last: 3.9, 3.10.0rc1, 3.10, 3.10+5, 3.10t, 3.10.1, v4, nightly. [NOTES.md](NOTES.md) has the details.
 
+## Skipping pre-releases
+A run that publishes can use the same lists as a nightly one, without their pre-releases:
+
+```stet
+axes.build(grants.readable("ci/versions"), run_date, ["python"], skip_pre_releases: true)
+```
+
+If python.txt lists 3.9.0rc1, 3.12 and 3.15.0a1, the axis then has only 3.12, and its report is:
+
+    dropped python 3.9.0rc1: release line 3.9 reached its end of life on 2025-10-31
+    skipped python 3.15.0a1: it's a pre-release
+
+A version is a pre-release if, before any `+`, it has one of the words under [Limits](#limits) as a whole run of letters, in any case. So 2.0-SNAPSHOT, 27-ea+5 and nightly are, but 2.0-devel, 21+ea and 1.1.1a aren't. One that has ended is treated like any other version that has. A skipped one isn't listed as undated.
+
+A required axis still never comes back empty. If nothing else is left, it keeps the newest version that has ended, with the usual warning. If none has ended, it keeps its newest pre-release, and the report ends:
+
+    warning: kept python 3.15.0a1 so that the axis isn't empty, but it's a pre-release
+
 ## Limits
 - A row that only nearly matches isn't reported. With a row for `Python` or `v3.9`, python.txt's 3.9 is kept, and is only listed as undated.
 - Names count as newer than numbers. If pypy3.9 and 3.13 have both ended, a required axis keeps pypy3.9.
 - Only these words mark a pre-release: dev, snapshot, nightly, canary, ea, alpha, beta, milestone, preview, pre, rc and cr, and a, b or m with a number. So 19.0.0-next.1 counts as newer than 19.0.0.
+- What's a pre-release is a guess from the spelling. 8u392-b08 counts as one and is skipped if you ask, and 19.0.0-next.1 doesn't and is kept.
 
 ## Testing your matrix offline
 A test that says `with axes` finds the sample files of [axes.fakes](axes.fakes) in ci/versions, and may change them. To use other files, such as your real ones, pass them to `axes.fake_disk`.
@@ -99,6 +120,8 @@ test "we'll still have a supported Python in 2030" {
     stet build demo/main.stet -o tmp/matrix
     tmp/matrix demo/versions 2027-01-07 python mysql --optional postgres
 
+Add `--skip-pre-releases` to have it skip them.
+
 ## What's proved
 The proofs run from the bytes of the files to what `build` returns.
 
@@ -106,11 +129,13 @@ When you get a matrix:
 - Each name that you gave has just one axis, in the order that you first gave them. There are no others, and no required one is empty.
 - Every version in an axis is on a line of that axis's own file.
 - A version's end of life is the date in the closest row of end-of-life.csv that covers it in its own axis, wherever that row stands. It has none if that row says `none`, or if no row covers it.
-- Every version that isn't past its end of life is kept. Those with no date, and no others, are listed as undated.
-- Every version that's left out is in `dropped` with its date, which is on or before the run date.
+- Every version that isn't past its end of life is kept, or else is in `skipped`. Of those that are kept, the ones with no date, and no others, are listed as undated.
+- Every other version that's left out is in `dropped` with its date, which is on or before the run date.
+- Nothing is skipped unless you ask, and then only a pre-release from the axis's file that hasn't ended.
+- If you ask, such a pre-release is kept only if its axis is required and has no other kind. It's then the newest, the only one kept, and named in `kept_pre_release`, which is otherwise none.
 - A dropped version or a warning names a release line just when a line gave the date. The version is then on that line, and the table gives that line that date.
-- A version past its end of life is kept only if its axis is required and has no other kind. It's then the newest, the only one kept, and named in the warning.
-- `versions`, `dropped` and `undated` run from oldest to newest. That order, with numbers of any length and each pre-release word, is written out in [version_order.stet](version_order.stet), which shares nothing with the code that sorts.
+- A version past its end of life is kept only if its axis is required and all of its versions have ended or are skipped. It's then the newest that has ended, the only one kept, and named in the warning.
+- `versions`, `dropped`, `skipped` and `undated` run from oldest to newest. That order, with numbers of any length and each pre-release word, is written out in [version_order.stet](version_order.stet), which shares nothing with the code that sorts. So is what counts as a pre-release.
 - The table and each list that you named were read, and none was malformed.
 
 When you get a `Problem`, it's true of the file that it names, so good names and files are never refused:
@@ -119,7 +144,7 @@ When you get a `Problem`, it's true of the file that it names, so good names and
 - For a malformed list, the line is the first that's at fault, and the reason is true of it.
 - A table that's refused is malformed.
 
-`build` reads no files but the table and the lists that you name, and sets no limit on their size. No path that it reads has a slash or a backslash. The compiler checks that it uses nothing else, such as the clock or a file's time. `report()` has a line for each dropped or undated version, and for the warning.
+`build` reads no files but the table and the lists that you name, and sets no limit on their size. No path that it reads has a slash or a backslash. The compiler checks that it uses nothing else, such as the clock or a file's time. `report()` has a line for each dropped, skipped or undated version, in that order, and then for any warning.
 
 The proofs rely on Stet's own libraries for how text splits into lines and CSV cells, what a date is, which characters can't be seen, and reading a file. They're about calls that return, and don't rule out running out of memory, or two panics that only a bug here could cause.
 
@@ -127,8 +152,8 @@ The proofs rely on Stet's own libraries for how text splits into lines and CSV c
 - That the order in version_order.stet is the one that projects mean. It's tried on releases, pre-releases and builds as Python, npm, Maven and Java write them.
 - The line and the reason that are given for a malformed table.
 - Which problem is reported when several files have one, and that a name you pass is refused if it's empty, has a space at either end, or has a character that can't be seen.
-- That the same files and run date give the same result, whatever the order of their lines. Every mix of five versions' dates is compared with a plain model, in two orders, and so is every mix of six rows that nest or look alike.
-- That files with no release line and no `none` give the same axes and report as they did before those were allowed.
+- That the same files and run date give the same result, whatever the order of their lines. Every mix of five versions' dates is compared with a plain model, in two orders, with and without skipping. Every mix of six rows that nest or look alike is compared with one too, in two orders.
+- That files with no release line and no `none` give the same axes and report as they did before those were allowed, and that a call that doesn't ask to skip gives the same as it did before there was skipping.
 - That a link out of the folder isn't followed.
 - The wording of messages and of the report, the fakes and the demo.
-- Large files. The demo is run on a list of 200,000 versions, on as many release lines, and on a version with a million numbers.
+- Large files. The demo is run on a list of 200,000 versions, on as many release lines, on as many pre-releases, and on a version with a million numbers.
