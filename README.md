@@ -123,37 +123,38 @@ test "we'll still have a supported Python in 2030" {
 Add `--skip-pre-releases` to have it skip them.
 
 ## What's proved
-The proofs run from the bytes of the files to what `build` returns.
+The proofs run from the bytes of the files to what `build` returns. They take "newest" and "pre-release" from a version's spelling, with the [limits](#limits) above. Both are defined in [version_order.stet](version_order.stet), which shares nothing with the code that sorts and skips.
 
 When you get a matrix:
-- Each name that you gave has just one axis, in the order that you first gave them. There are no others, and no required one is empty.
+- Each name that you gave has just one axis, in the order that you first gave them, with the required ones first. There are no others, and no required one is empty.
 - Every version in an axis is on a line of that axis's own file.
 - A version's end of life is the date in the closest row of end-of-life.csv that covers it in its own axis, wherever that row stands. It has none if that row says `none`, or if no row covers it.
 - Every version that isn't past its end of life is kept, or else is in `skipped`. Of those that are kept, the ones with no date, and no others, are listed as undated.
 - Every other version that's left out is in `dropped` with its date, which is on or before the run date.
 - Nothing is skipped unless you ask, and then only a pre-release from the axis's file that hasn't ended.
-- If you ask, such a pre-release is kept only if its axis is required and has no other kind. It's then the newest, the only one kept, and named in `kept_pre_release`, which is otherwise none.
+- If you ask, every such pre-release is skipped, unless a required axis lists nothing else. That axis keeps just the newest, and names it in `kept_pre_release`, which is otherwise none.
 - A dropped version or a warning names a release line just when a line gave the date. The version is then on that line, and the table gives that line that date.
 - A version past its end of life is kept only if its axis is required and all of its versions have ended or are skipped. It's then the newest that has ended, the only one kept, and named in the warning.
-- `versions`, `dropped`, `skipped` and `undated` run from oldest to newest. That order, with numbers of any length and each pre-release word, is written out in [version_order.stet](version_order.stet), which shares nothing with the code that sorts. So is what counts as a pre-release.
+- `versions`, `dropped`, `skipped` and `undated` run from oldest to newest.
 - The table and each list that you named were read, and none was malformed.
 
-When you get a `Problem`, it's true of the file that it names, so good names and files are never refused:
+When you get a `Problem`, something is really wrong with the file that it names, or with that axis's name. So good names and files are never refused:
 - A file that's called missing or unreadable couldn't be read, for that reason.
 - For a file that isn't UTF-8, the line is the first that isn't.
 - For a malformed list, the line is the first that's at fault, and the reason is true of it.
-- A table that's refused is malformed.
+- For a malformed table, it's only proved that there's a fault somewhere in it. The line and the reason are tested.
 
-`build` reads no files but the table and the lists that you name, and sets no limit on their size. No path that it reads has a slash or a backslash. The compiler checks that it uses nothing else, such as the clock or a file's time. `report()` has a line for each dropped, skipped or undated version, in that order, and then for any warning.
+`build` reads no files but the table and the lists that you name, and sets no limit on their size. No path that it reads has a slash or a backslash. The compiler checks that `build` looks at nothing else, such as the clock or a file's time.
+
+`report()` has a line for each dropped, skipped or undated version, in that order, and then for any warning. What a line says, including its version and date, is only tested.
 
 The proofs rely on Stet's own libraries for how text splits into lines and CSV cells, what a date is, which characters can't be seen, and reading a file. They're about calls that return, and don't rule out running out of memory, or two panics that only a bug here could cause.
 
 ## What's only tested
-- That the order in version_order.stet is the one that projects mean. It's tried on releases, pre-releases and builds as Python, npm, Maven and Java write them.
-- The line and the reason that are given for a malformed table.
+- That the order in version_order.stet is the one that projects mean. It's tried on releases, pre-releases and builds as Python, npm, Maven and Java write them, but doesn't follow each one's rules exactly. For example, 2.0-SNAPSHOT comes before 2.0-rc1, where Maven has it after.
 - Which problem is reported when several files have one, and that a name you pass is refused if it's empty, has a space at either end, or has a character that can't be seen.
 - That the same files and run date give the same result, whatever the order of their lines. Every mix of five versions' dates is compared with a plain model, in two orders, with and without skipping. Every mix of six rows that nest or look alike is compared with one too, in two orders.
 - That files with no release line and no `none` give the same axes and report as they did before those were allowed, and that a call that doesn't ask to skip gives the same as it did before there was skipping.
 - That a link out of the folder isn't followed.
-- The wording of messages and of the report, the fakes and the demo.
+- The fakes, the demo, and the wording of a `Problem`.
 - Large files. The demo is run on a list of 200,000 versions, on as many release lines, on as many pre-releases, and on a version with a million numbers.
