@@ -3,7 +3,7 @@
 import time
 import ./dates { EndOfLife, Table, is_true_of_line }
 import ./version { in_version_order, is_pre_release }
-import ./version_order { has_pre_release_word, is_ascending, is_no_newer }
+import ./version_order { has_pre_release_word, is_ascending, is_no_newer, is_older, name_of }
 
 // Each list runs from the oldest version to the newest. The undated ones are in `versions` too, and
 // so is one that a warning is about. The skipped ones are pre-releases that haven't ended.
@@ -93,6 +93,15 @@ pub fn select(
 ) -> Axis {
   claim result.name == name
   claim if is_required and not listed.is_empty() { not result.versions.is_empty() }
+
+  // A version that ended later than the kept one is only dropped if its name has a newer version.
+  claim if result.warning is some(kept) {
+    every dropped in result.dropped {
+      dropped.end_of_life <= kept.end_of_life or any newer in listed {
+        name_of(newer) == name_of(dropped.version) and is_older(dropped.version, newer)
+      }
+    }
+  }
 
   // Each rule is proved by itself, and the last claim gathers them for callers.
   claim is_drawn_from(result, listed)
@@ -272,13 +281,29 @@ spec fn limits_ended(
       and end.date == warning.end_of_life
       and end.release_line == warning.release_line
       and has_ended(end, run_date)
+      and is_newest_ended(warning, axis.dropped)
       and every version in listed {
-        if has_ended(table.end_of_life(axis.name, version), run_date) {
-          is_no_newer(version, warning.version)
-        } else {
-          axis.skipped.has(version)
-        }
+        has_ended(table.end_of_life(axis.name, version), run_date) or axis.skipped.has(version)
       }
+  }
+}
+
+// `others` has the rest of the versions that have ended. The kept one is the last with its name, or
+// the last numbered one. Of all such, it ended latest, and on a tie it's the last in the order.
+spec fn is_newest_ended(kept: Warning, others: [Dropped]) -> Bool {
+  every other in others {
+    if name_of(other.version) == name_of(kept.version) {
+      is_no_newer(other.version, kept.version)
+    } else if is_last_with_name(other.version, others) {
+      other.end_of_life < kept.end_of_life
+        or (other.end_of_life == kept.end_of_life and is_no_newer(other.version, kept.version))
+    }
+  }
+}
+
+spec fn is_last_with_name(version: Str, ended: [Dropped]) -> Bool {
+  every other in ended {
+    name_of(other.version) != name_of(version) or not is_older(version, other.version)
   }
 }
 

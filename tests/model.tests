@@ -4,14 +4,25 @@ import axes
 import grants
 import time
 
-// Two sets of versions from oldest to newest, which isn't their order as text. In the second, both
-// the oldest and the newest are pre-releases.
+// Sets of versions from oldest to newest, which isn't their order as text. In the second, both the
+// oldest and the newest are pre-releases. The last two have names, some of which are shared.
 const version_sets: List<List<Text>> = [
   ["3.9", "3.10rc1", "3.10", "3.10.2", "10"],
   ["3.9b1", "3.9", "3.10rc1", "3.10+dev", "nightly"],
+  ["v9", "10", "pypy3.9", "PyPy3.10", "stable"],
+  ["nightly", "py3.9", "py3.10rc1", "pypy3.9", "vnext"],
 ]
 
-const pre_releases: List<Text> = ["3.9b1", "3.10rc1", "nightly"]
+const pre_releases: List<Text> = ["3.9b1", "3.10rc1", "nightly", "py3.10rc1"]
+
+table name_of(version: Str) -> Str {
+  "nightly"               => "nightly"
+  "py3.9" or "py3.10rc1"  => "py"
+  "pypy3.9" or "PyPy3.10" => "pypy"
+  "stable"                => "stable"
+  "vnext"                 => "vnext"
+  else                    => "numbered"
+}
 
 // The run date is the first of a year, so that a comparison of months or days would be wrong.
 const run_date = time.Date { year: 2027, month: 1, day: 1 }
@@ -52,7 +63,8 @@ fn modeled(statuses: [Status], call: Call) -> Outcome {
     if status is :undated { without_date.push(version) }
   }
 
-  if call.is_required and outcome.versions.is_empty() and outcome.dropped.pop() is some(newest) {
+  if call.is_required and outcome.versions.is_empty() and not outcome.dropped.is_empty() {
+    newest = outcome.dropped.remove(place_of_newest(outcome.dropped))
     outcome.versions.push(newest.cut(' ').0)
     outcome.warned.push(newest)
   }
@@ -64,6 +76,13 @@ fn modeled(statuses: [Status], call: Call) -> Outcome {
 
   outcome.undated = without_date.filter(version => outcome.versions.has(version))
   outcome
+}
+
+// Each of `ended` is a version, a space and its date, and they're in the order of their versions.
+fn place_of_newest(ended: [Text]) -> Int {
+  var last_places = Map<Text, Int>()
+  for at, entry in ended { last_places[name_of(entry.cut(' ').0)] = at }
+  last_places.values().max_by(at => (ended[at].last_bytes(10), at)) else panic("none has ended")
 }
 
 // The files have the versions in the given order. The table also has long-past dates for the same
