@@ -10,14 +10,15 @@ Skipping pre-releases can leave a required axis with nothing, which rule 3 forbi
 2. I never lose a version before its end of life, unless it's a pre-release and I asked to skip those. One with no date that isn't skipped is kept, and listed as undated.
 3. An axis that I require never comes back empty.
 4. A version whose end of life is on or before the run date is dropped, and I'm told why. The one exception is the newest such version of a required axis that would otherwise be empty, and I'm warned of it.
-5. An axis runs from its oldest version to its newest.
+5. An axis runs from its oldest version to its newest, as far as their spelling tells.
 6. The same files and run date always give me the same result.
 7. A missing or malformed file is reported with its path and line, and I get no matrix from it.
 8. A version's date comes from the closest row that covers it and from no other, whatever the order of the rows.
 9. When I'm told that a release line has ended, the version is on that line, and the table gives that line that date.
-10. Files that were accepted before there were release lines give the same axes and the same report.
+10. Files that were accepted before there were release lines give the same axes and the same report, except where rule 13 says otherwise.
 11. Only a pre-release is ever skipped, and I'm told of each one that is.
-12. A call that doesn't ask skips nothing, and gives the same axes and report as before there was skipping.
+12. A call that doesn't ask skips nothing, and gives the same axes and report as before there was skipping, with the same exception.
+13. When a required axis has to keep a version that has ended, it keeps just the newest that has ended, whatever the order of the files' lines. To find it, take the last in the order among its numbered versions that have ended, and the last for each name. Of those, it's the one whose end of life is latest, and on a tie the last in the order.
 
 ## Other rules
 - A row's version may be a release line, which is one or more numbers joined by single dots, and then `.*`. Any other `*` in a row's version is malformed, and so is one in a list's.
@@ -28,7 +29,7 @@ Skipping pre-releases can leave a required axis with nothing, which rule 3 forbi
 - A row that only nearly matches, as one for `Python` or `v3.9` does python's 3.9, dates nothing and isn't reported.
 - A version is made of ASCII letters, digits and `. - _ +`, and begins and ends with a letter or a digit.
 - The stages before a release are, from the earliest: dev; snapshot, nightly or canary; ea; alpha or a; beta or b; milestone or m; preview or pre; and rc or cr. They may be in any case. A lone letter only counts if it's numbered, as in 1.0b2 or 1.0-b.2, so 1.1.1a and 1.1.1a-2 come after 1.1.1.
-- A version that begins with a name, such as pypy3.10 or stable, counts as newer than any numbered one, and names are in alphabetical order. So if pypy3.9 and 3.13 have both ended, a required axis keeps pypy3.9. The name is its first word, even if that's beta or dev, and what follows is compared as in any version.
+- A version that begins with a name, such as pypy3.10 or stable, comes after every numbered one in the order, and names are in alphabetical order. The name is its first run of letters, in any case, even if that's beta or dev, and what follows is compared as in any version.
 - Any other word after a number comes after that release and before the next, and such words are in alphabetical order. So 19.0.0-next.1 comes after 19.0.0, as 17-alpine comes after 17.
 - In the order, a hyphen between numbers counts as a dot, so 1.2-5 comes after 1.2.1.
 - Zeros at the end of a release's numbers don't count, so 3.14.0rc1 comes before 3.14.

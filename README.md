@@ -56,7 +56,7 @@ On 2027-01-07, that prints:
 | `dropped` | Each version that was left out because it has ended, with its `end_of_life`, and the `release_line` that gave that date, such as "3.9", or none if its own row did |
 | `skipped` | The pre-releases that were left out because you asked, oldest first |
 | `undated` | Those of `versions` that no row covers, or whose closest row says `none` |
-| `warning` | If every version of a required axis is past its end of life or is skipped, the newest that has ended, which is kept. It has the same fields as a dropped one |
+| `warning` | If every version of a required axis is past its end of life or is skipped, [the newest that has ended](#the-newest-that-has-ended), which is kept. It has the same fields as a dropped one |
 | `kept_pre_release` | If every version of a required axis would be skipped, the newest, which is kept |
 
 `report()` puts the last five into words. The names that you pass are required. Pass an axis that may come back empty as `optional: ["mysql"]`.
@@ -64,6 +64,13 @@ On 2027-01-07, that prints:
 If a file is missing or malformed, `build` fails with a `Problem`, which has its `path` within the folder, the `line` and a `reason`. It prints as `"python.txt", line 2: expected a version, but found "3.12,"`.
 
 Versions are compared a part at a time, numbers by value, and names come last: 3.9, 3.10.0rc1, 3.10, 3.10+5, 3.10t, 3.10.1, v4, nightly. [NOTES.md](NOTES.md) has the details.
+
+## The newest that has ended
+A required axis that would be empty keeps the newest version that has ended. Spelling can't tell which of two names is newer, so it's found in two steps:
+1. Of the versions that have ended, take the last in the order among the numbered ones, and the last for each name. A name is a version's first word, in any case, so ubuntu-20.04 and Ubuntu-23.10 share one.
+2. Of those, keep the one whose end of life is latest. On a tie, keep the last in the order.
+
+So Debian's bullseye, which ended in 2026, is kept over stretch, which ended in 2022. But Node's 21 is kept over 20, though 20 ended later.
 
 ## Skipping pre-releases
 A run that publishes can use the same lists as a nightly one, without their pre-releases:
@@ -85,7 +92,8 @@ A required axis still never comes back empty. If nothing else is left, it keeps 
 
 ## Limits
 - A row that only nearly matches isn't reported. With a row for `Python` or `v3.9`, python.txt's 3.9 is kept, and is only listed as undated.
-- Names count as newer than numbers. If pypy3.9 and 3.13 have both ended, a required axis keeps pypy3.9.
+- Versions with one name go by their numbers, so net462 counts as newer than net8.0. If both have ended, a required axis keeps net462.
+- In an axis and its report, names come after numbers and go by the alphabet, whatever their dates. So "oldest first" puts bullseye before stretch.
 - Only these words mark a pre-release: dev, snapshot, nightly, canary, ea, alpha, beta, milestone, preview, pre, rc and cr, and a, b or m with a number. So 19.0.0-next.1 counts as newer than 19.0.0.
 - What's a pre-release is a guess from the spelling. 8u392-b08 counts as one and is skipped if you ask, and 19.0.0-next.1 doesn't and is kept.
 
@@ -123,7 +131,7 @@ test "we'll still have a supported Python in 2030" {
 Add `--skip-pre-releases` to have it skip them.
 
 ## What's proved
-The proofs run from the bytes of the files to what `build` returns. They take "newest" and "pre-release" from a version's spelling, with the [limits](#limits) above. Both are defined in [version_order.stet](version_order.stet), which shares nothing with the code that sorts and skips.
+The proofs run from the bytes of the files to what `build` returns. They take the order, a name and "pre-release" from a version's spelling, with the [limits](#limits) above. All three are defined in [version_order.stet](version_order.stet), which shares nothing with the code that sorts and skips.
 
 When you get a matrix:
 - Each name that you gave has just one axis, in the order that you first gave them, with the required ones first. There are no others, and no required one is empty.
@@ -134,7 +142,7 @@ When you get a matrix:
 - Nothing is skipped unless you ask, and then only a pre-release from the axis's file that hasn't ended.
 - If you ask, every such pre-release is skipped, unless a required axis lists nothing else. That axis keeps just the newest, and names it in `kept_pre_release`, which is otherwise none.
 - A dropped version or a warning names a release line just when a line gave the date. The version is then on that line, and the table gives that line that date.
-- A version past its end of life is kept only if its axis is required and all of its versions have ended or are skipped. It's then the newest that has ended, the only one kept, and named in the warning.
+- A version past its end of life is kept only if its axis is required and all of its versions have ended or are skipped. It's then [the newest that has ended](#the-newest-that-has-ended), the only one kept, and named in the warning.
 - `versions`, `dropped`, `skipped` and `undated` run from oldest to newest.
 - The table and each list that you named were read, and none was malformed.
 
@@ -157,4 +165,4 @@ The proofs rely on Stet's own libraries for how text splits into lines and CSV c
 - That files with no release line and no `none` give the same axes and report as they did before those were allowed, and that a call that doesn't ask to skip gives the same as it did before there was skipping.
 - That a link out of the folder isn't followed.
 - The fakes, the demo, and the wording of a `Problem`.
-- Large files. The demo is run on a list of 200,000 versions, on as many release lines, on as many pre-releases, and on a version with a million numbers.
+- Large files. The demo is run on a list of 200,000 versions, on as many release lines, on as many pre-releases, on as many names, and on a version with a million numbers.

@@ -1,8 +1,10 @@
 // Which of an axis's versions stay in the matrix on a run date.
 
+part proofs/selection
+
 import time
 import ./dates { EndOfLife, Table, is_true_of_line }
-import ./version { in_version_order, is_pre_release }
+import ./version { in_version_order, is_pre_release, name_in }
 import ./version_order { has_pre_release_word, is_ascending, is_no_newer, is_older, name_of }
 
 // Each list runs from the oldest version to the newest. The undated ones are in `versions` too, and
@@ -179,7 +181,11 @@ fn classify(
 // Takes back one version that was left out, so that a required axis isn't empty. One that has ended
 // comes first, since the caller asked for the others to be skipped.
 fn Axis.keep_last_resort(edit self, table: Table) {
-  if @dropped.pop() is some(newest) {
+  proved require are_in_order(@dropped)
+
+  if place_of_newest(@dropped) is some(at) {
+    spec ended = @dropped
+    newest = @dropped.remove(at)
     @versions.push(newest.version)
     @warning = Warning {
       axis: @name,
@@ -187,11 +193,43 @@ fn Axis.keep_last_resort(edit self, table: Table) {
       end_of_life: newest.end_of_life,
       release_line: newest.release_line,
     }
+
+    proof taking_newest(ended, at, self)
   } else if @skipped.pop() is some(newest) {
     @versions.push(newest)
     if table.end_of_life(@name, newest) is none { @undated.push(newest) }
     @kept_pre_release = newest
   }
+}
+
+// `ended` is in version order. Spelling can't tell which of two names is newer, so the last version
+// of each name, and the last numbered one, are compared by their ends of life.
+fn place_of_newest(ended: [Dropped]) -> Int? {
+  claim match result {
+    none => ended.is_empty()
+    some(place) => is_newest_from(ended, 0, place)
+  }
+
+  var newest: Int? = none, names = Set<List<u8>>()
+  for at, dropped in reverse ended {
+    invariant every name: List<u8> {
+      names.has(name) == any later in at..ended.size { name_of(ended[later].version) == name }
+    }
+
+    invariant match newest {
+      none => at == ended.size
+      some(place) => is_newest_from(ended, at, place)
+    }
+
+    is_new_name = names.add(name_in(dropped.version))
+    if not is_new_name { continue }
+
+    // On a tie, the one that's later in the order stays.
+    if newest is some(later) and dropped.end_of_life <= ended[later].end_of_life { continue }
+    newest = at
+  }
+
+  newest
 }
 
 // A version is no longer supported on the day of its end of life.

@@ -4,7 +4,7 @@ part proofs/version
 
 import ./version_order {
   Piece, are_earlier, has_pre_release_word, is_ascending, is_earlier, is_name, is_no_newer,
-  is_older, is_stage_at, pieces_before, pieces_of, runs_of, without_last_zeros, word_piece,
+  is_older, is_stage_at, name_of, pieces_before, pieces_of, runs_of, without_last_zeros, word_piece,
 }
 
 // The words for each stage before a release, from the earliest stage to the latest.
@@ -79,6 +79,18 @@ pub fn is_pre_release(version: Str) -> Bool {
   false
 }
 
+// Returns the first word in lowercase, such as pypy for PyPy3.10, or nothing if it's numbered.
+pub fn name_in(version: Str) -> List<u8> {
+  claim result == name_of(version)
+
+  lowercase = version.lower_ascii()
+  bare = without_leading_v(lowercase)
+  prove bare == version_order.bare(version)
+
+  if starts_with_digit(bare) { return [] }
+  split_into_runs(bare).first() else []
+}
+
 pub fn in_version_order(versions: [Text]) -> List<Text> {
   claim is_permutation(result, versions)
   claim is_ascending(result)
@@ -107,7 +119,7 @@ fn sorted_by_key(versions: [Text]) -> List<Text> {
   versions.sorted_by(version => order_key(version))
 }
 
-// The newer of two versions has the greater key.
+// The later of two versions in the order has the greater key.
 pub fn order_key(version: Str) -> OrderKey {
   claim is_key_of(result, version)
 

@@ -41,6 +41,20 @@ test is_pre_release {
   "21-+5-rc1"        => false
 }
 
+fn name_text(version: Str) -> Text { name_in(version).utf8_lossy() }
+
+test name_text {
+  "3.15.0a1"     => ""
+  "V20"          => ""
+  "PyPy3.10"     => "pypy"
+  "ubuntu-20.04" => "ubuntu"
+  "sql_server"   => "sql"
+  "beta"         => "beta"
+  "v"            => "v"
+  "v-2"          => "v"
+  "vnext"        => "vnext"
+}
+
 test "each stage's word marks a pre-release in any case, but only whole and before a build" {
   words = "dev snapshot nightly canary ea alpha beta milestone preview pre rc cr a1 b1 m1"
   before = each("", "2.0", "2.0-", "2.0.", "2.0_", "pypy-")

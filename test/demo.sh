@@ -85,3 +85,10 @@ echo "$(cat versions/long.txt)rc1" >> versions/candidates.txt
 timeout 60 ./matrix versions 2027-01-07 --skip-pre-releases candidates > out 2> log
 echo "{\"candidates\":[\"$(cat versions/long.txt)rc1\"]}" | cmp - out
 test "$(grep -c '^skipped' log)" = 199999
+
+# Each of 200,000 versions has a name of its own, and has ended. One in the middle ended last.
+seq 200000 | tr 0-9 a-j > versions/names.txt
+sed 's/.*/names,&,2020-01-01/; 123456s/2020/2021/' versions/names.txt >> versions/end-of-life.csv
+timeout 60 ./matrix versions 2027-01-07 names > out 2> log
+test "$(cat out)" = '{"names":["bcdefg"]}'
+test "$(grep -c '^dropped' log)" = 199999
