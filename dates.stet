@@ -116,7 +116,7 @@ fn read_rows(text: Str) -> Table {
     invariant is_ready(reader)
       and 0 <= done <= rows.size
       and filled_rows(reader.remaining()) == rows[done..]
-    invariant is_csv(reader.remaining()) == is_csv(csv.without_bom(text, true))
+    invariant is_one_line_csv(reader.remaining()) == is_one_line_csv(csv.without_bom(text, true))
     invariant every at in 0..done { is_good_row(header, rows, at) }
     invariant every axis: Text {
       every version: Text {
@@ -149,15 +149,15 @@ fn next_row(edit reader: csv.Reader) -> Bool {
   spec rows = filled_rows((old reader).remaining())
 
   claim if succeeds { is_ready(reader) and result == (rows.size > 0) }
-  claim is_csv((old reader).remaining())
-    == (succeeds and (not result or is_csv(reader.remaining())))
+  claim is_one_line_csv((old reader).remaining())
+    == (succeeds and (not result or is_one_line_csv(reader.remaining())))
   claim if succeeds and result {
     trimmed(reader.row) == rows[0] and filled_rows(reader.remaining()) == rows[1..]
   }
 
   while reader.next() {
     invariant is_ready(reader) and filled_rows(reader.remaining()) == rows
-    invariant is_csv(reader.remaining()) == is_csv((old reader).remaining())
+    invariant is_one_line_csv(reader.remaining()) == is_one_line_csv((old reader).remaining())
 
     if not reader.row.all(cell => cell.is_blank()) { return true }
   }
@@ -340,12 +340,22 @@ spec fn is_closer(a: [u8], b: [u8], version: [u8]) -> Bool {
 pub spec fn is_well_formed(text: Str) -> Bool {
   opaque
 
-  is_csv(csv.without_bom(text, true))
+  is_one_line_csv(csv.without_bom(text, true))
     and is_good_header(header_in(text))
     and every at in 0..rows_in(text).size { is_good_row(header_in(text), rows_in(text), at) }
 }
 
-spec fn is_csv(text: [u8]) -> Bool { csv.is_table(text, ',', system.no_limit) }
+// No row runs on past its line, not even the header or a blank one, so none has taken in another.
+spec fn is_one_line_csv(text: [u8]) -> Bool {
+  csv.is_table(text, ',', system.no_limit)
+    and every row in csv.table_of(text, ',') { is_on_one_line(row) }
+}
+
+spec fn is_on_one_line(row: Row) -> Bool {
+  every cell in row {
+    every byte in cell { byte != '\n' and byte != '\r' }
+  }
+}
 
 spec fn is_good_header(header: Row) -> Bool {
   header.has("axis")

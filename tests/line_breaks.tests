@@ -64,3 +64,46 @@ test "a line break is refused at a cell's edge, and in a row that's otherwise bl
   expect message_for("{header}{row}\n") == line_break_at(2)
   expect message_for("\n\"{gap}\"\n{header}") == line_break_at(2)
 }
+
+table Note       | cell: Str           | is_stray: Bool {
+  empty          | ""                  | false
+  plain          | "LTS"               | false
+  quoted         | `"per Oracle, too"` | false
+  doubled_quotes | `"the ""LTS"""`     | false
+  ditto          | `"`                 | true
+  opening        | `"see`              | true
+  closing        | `above"`            | true
+}
+
+// A line has a note at one end, and besides that a row's three cells or three empty ones.
+data Line { note: Note, is_row: Bool }
+
+test "a table is refused at its first stray quote, or else each line is read as its own row" (
+  lines: List<Line>,
+  is_note_first: Bool,
+  is_crlf: Bool,
+) {
+  var table = if is_note_first { "note,axis,version,end_of_life\n" } else { copy header }
+  var listed = List<Text>()
+  for at, line in lines {
+    // Without a stray quote, a line that isn't a row is blank.
+    cells = if line.is_row { "go,{at},2020-01-01" } else { ",," }
+    note = if line.is_row or line.note.is_stray { line.note.cell } else { `" "` }
+    table.add(if is_note_first { "{note},{cells}\n" } else { "{cells},{note}\n" })
+    if line.is_row { listed.push("{at}") }
+  }
+
+  if is_crlf { table = table.replace("\n", "\r\n") }
+  Fs.write_file("ci/versions/end-of-life.csv", table)
+  Fs.write_file("ci/versions/go.txt", listed.join("\n"))
+
+  stray_line = lines.find_where(line => line.note.is_stray).map(at => at + 2)
+  matrix = axes.build(grants.readable("ci/versions"), run_date, [], ["go"]) catch problem {
+    expect problem.path == "end-of-life.csv" and problem.line == stray_line
+    expect stray_line is not none
+    return
+  }
+
+  expect matrix[0].dropped.map(dropped => dropped.version) == listed
+  expect stray_line is none
+}
