@@ -15,10 +15,11 @@ Skipping pre-releases can leave a required axis with nothing, which rule 3 forbi
 7. A missing or malformed file is reported with its path and line, and I get no matrix from it.
 8. A version's date comes from the closest row that covers it and from no other, whatever the order of the rows.
 9. When I'm told that a release line has ended, the version is on that line, and the table gives that line that date.
-10. Files that were accepted before there were release lines give the same axes and the same report, except where rule 13 says otherwise.
+10. Files that were accepted before there were release lines give the same axes and the same report, except where rule 13 or 14 says otherwise.
 11. Only a pre-release is ever skipped, and I'm told of each one that is.
-12. A call that doesn't ask skips nothing, and gives the same axes and report as before there was skipping, with the same exception.
+12. A call that doesn't ask skips nothing, and gives the same axes and report as before there was skipping, with the same exceptions.
 13. When a required axis has to keep a version that has ended, it keeps just the newest that has ended, whatever the order of the files' lines. To find it, take the last in the order among its numbered versions that have ended, and the last for each name. Of those, it's the one whose end of life is latest, and on a tie the last in the order.
+14. If I get a matrix, each line of the table below its header was blank or was read as a row of its own.
 
 ## Other rules
 - A row's version may be a release line, which is one or more numbers joined by single dots, and then `.*`. Any other `*` in a row's version is malformed, and so is one in a list's.
@@ -43,6 +44,7 @@ Skipping pre-releases can leave a required axis with nothing, which rule 3 forbi
 - A date is written as YYYY-MM-DD, or as `none`, in lowercase, if there's none yet. It can't be blank.
 - The table has to exist, even if it only has its header. All of its rows are checked, including those of other axes, but a list is only read if it's asked for.
 - The table's blank lines and rows are skipped. Each other row has as many cells as the header, and no two columns have the same name, even if they're ignored, though any number may have none. The quotes around a cell come right beside its commas.
+- A cell's line break is reported before anything else that's wrong with its row, unless the row's first line is already invalid CSV. A CR outside quotes that no LF follows is reported as invalid CSV.
 - A required axis whose list has no versions is malformed, at line 1. An optional axis's list may have none, but has to exist.
 - Files are UTF-8, may begin with a byte-order mark, and end their lines with LF or CR LF. Plain spaces and tabs around a version or a cell are ignored.
 - A file that's missing or can't be read is reported with its path alone, and no line.

@@ -91,6 +91,7 @@ A required axis still never comes back empty. If nothing else is left, it keeps 
     warning: kept python 3.15.0a1 so that the axis isn't empty, but it's a pre-release
 
 ## Limits
+- Each row of the table has to be on one line, since a note of two lines can't be told from two stray quotes that hide the rows between them. A cell with an LF or a CR in it is malformed, at the line where its row begins, even in the header, an ignored column or an otherwise blank row.
 - A row that only nearly matches isn't reported. With a row for `Python` or `v3.9`, python.txt's 3.9 is kept, and is only listed as undated.
 - Versions with one name go by their numbers, so net462 counts as newer than net8.0. If both have ended, a required axis keeps net462.
 - In an axis and its report, names come after numbers and go by the alphabet, whatever their dates. So "oldest first" puts bullseye before stretch.
@@ -145,6 +146,7 @@ When you get a matrix:
 - A version past its end of life is kept only if its axis is required and all of its versions have ended or are skipped. It's then [the newest that has ended](#the-newest-that-has-ended), the only one kept, and named in the warning.
 - `versions`, `dropped`, `skipped` and `undated` run from oldest to newest.
 - The table and each list that you named were read, and none was malformed.
+- No cell of the table has an LF or a CR, even in the header or a blank row.
 
 When you get a `Problem`, something is really wrong with the file that it names, or with that axis's name. So good names and files are never refused:
 - A file that's called missing or unreadable couldn't be read, for that reason.
@@ -160,6 +162,7 @@ The proofs rely on Stet's own libraries for how text splits into lines and CSV c
 
 ## What's only tested
 - That the order in version_order.stet is the one that projects mean. It's tried on releases, pre-releases and builds as Python, npm, Maven and Java write them, but doesn't follow each one's rules exactly. For example, 2.0-SNAPSHOT comes before 2.0-rc1, where Maven has it after.
+- That each line of the table is blank or is a row of its own, which takes the proof that no cell has a line break one step further. It's tried on drawn tables with good and stray quotes.
 - Which problem is reported when several files have one, and that a name you pass is refused if it's empty, has a space at either end, or has a character that can't be seen.
 - That the same files and run date give the same result, whatever the order of their lines. Every mix of five versions' dates is compared with a plain model, in two orders, with and without skipping. Every mix of six rows that nest or look alike is compared with one too, in two orders.
 - That files with no release line and no `none` give the same axes and report as they did before those were allowed, and that a call that doesn't ask to skip gives the same as it did before there was skipping.

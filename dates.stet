@@ -87,16 +87,6 @@ pub fn parse(text: Str) -> Table fails Problem {
     every_row_counts(header_in(text), rows_in(text), rows_in(text).size)
   }
 
-  read_rows(text) catch csv.ParseError(error) {
-    fail problem_at(error.line, :invalid_csv(error.kind))
-  }
-}
-
-fn read_rows(text: Str) -> Table {
-  claim succeeds == is_well_formed(text)
-  claim if succeeds { has_dates_of(result, text) }
-  claim if fails Problem(problem) { is_in_table(problem) }
-
   spec rows = rows_in(text)
   spec var done = 0
 
@@ -155,14 +145,31 @@ fn next_row(edit reader: csv.Reader) -> Bool {
     trimmed(reader.row) == rows[0] and filled_rows(reader.remaining()) == rows[1..]
   }
 
-  while reader.next() {
+  claim if fails problem { is_in_table(problem) }
+
+  loop {
     invariant is_ready(reader) and filled_rows(reader.remaining()) == rows
     invariant is_one_line_csv(reader.remaining()) == is_one_line_csv((old reader).remaining())
 
+    has_row = reader.next() catch error { fail csv_problem(error, row_line: reader.line) }
+    if not has_row { return false }
+
+    // Two stray quotes make one cell of all that's between them, which would hide the rows there.
+    if reader.row.any(cell => cell.has('\n') or cell.has('\r')) {
+      fail problem_at(reader.line, :line_break_in_cell)
+    }
+
     if not reader.row.all(cell => cell.is_blank()) { return true }
   }
+}
 
-  false
+// If the error is below the line where its row begins, a cell's line break came before it.
+fn csv_problem(error: csv.ParseError, row_line: Int) -> Problem {
+  if error.line > row_line {
+    problem_at(row_line, :line_break_in_cell)
+  } else {
+    problem_at(error.line, :invalid_csv(error.kind))
+  }
 }
 
 fn check_header(line: Int, header: [Text]) {

@@ -59,21 +59,21 @@ test "a row that's malformed in another way is reported" {
     == problem_at(2, :invalid_csv(:unclosed_quote))
 }
 
-test "a line break inside a cell counts as a line" {
+test "a line break inside a cell is reported before a fault below it" {
   text = "axis,version,end_of_life,note\nnode,18,2025-04-30,\"a\nb\"\nnode,20,soon,\n"
   expect "{problem_in(text)}"
-    == `"end-of-life.csv", line 4: expected a date such as 2027-10-31, but found soon`
+    == `"end-of-life.csv", line 2: a row has to be on one line, so look for a stray quote`
 }
 
 // What may stand above a bad row.
-type Filler = good_row | row_of_three_lines | empty_line | spaces | commas
+type Filler = good_row | quoted_row | empty_line | spaces | commas
 
 test "a bad row is reported at the line where it begins" (fillers: List<Filler>, is_crlf: Bool) {
   var above = "note,axis,version,end_of_life\nfirst,node,18,2025-04-30\n"
   for at, filler in fillers {
     above.add(match filler {
       :good_row => ",go,{at},2025-04-30\n"
-      :row_of_three_lines => "\"a,\n\n\"\"b\"\"\",go,{at},2025-04-30\n"
+      :quoted_row => "\"a,\"\"b\"\"\",go,{at},2025-04-30\n"
       :empty_line => "\n"
       :spaces => " \n"
       :commas => ",,,\n"
@@ -83,10 +83,17 @@ test "a bad row is reported at the line where it begins" (fillers: List<Filler>,
   faults: List<(Text, Reason)> = [
     (",a/b,20,2026-04-30", :invalid_axis_name("a/b")),
     (",node,20+,2026-04-30", :invalid_version("20+")),
-    ("\"a\nb\",node,20,soon", :invalid_date("soon")),
+    ("\"a,b\",node,20,soon", :invalid_date("soon")),
     (",node,18,2025-05-01", :conflicting_date(2)),
-    ("\"a\nb\",node,20", :invalid_csv(:wrong_cell_count)),
+    ("\"a,b\",node,20", :invalid_csv(:wrong_cell_count)),
     (",node, \"20\",2026-04-30", :invalid_csv(:bare_quote)),
+    ("\"a\"b,node,20,2026-04-30", :invalid_csv(:text_after_quote)),
+    ("\"a,node,20,2026-04-30", :invalid_csv(:unclosed_quote)),
+    ("a\rb,node,20,2026-04-30", :invalid_csv(:bare_cr)),
+    ("\"a,\n\n\"\"b\"\"\",node,20,2026-04-30", :line_break_in_cell),
+    ("\"a\nb\",node,20,soon", :line_break_in_cell),
+    ("\"a\nb\",node,20", :line_break_in_cell),
+    ("\"a\nb\",node, \"20\",2026-04-30", :line_break_in_cell),
   ]
 
   for (row, reason) in faults {

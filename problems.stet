@@ -18,6 +18,7 @@ pub type Reason =
   | repeated_version(version: Text, first_line: Int)
   | no_versions
   | invalid_csv(csv.ErrorKind)
+  | line_break_in_cell
   | missing_column(name: Text)
   | invalid_date(text: Text)
   | conflicting_date(first_line: Int)
@@ -43,6 +44,7 @@ Reason is Shown {
       :repeated_version(version, first_line) => "version {version} is already on line {first_line}"
       :no_versions => "the axis is required, but its file lists no versions"
       :invalid_csv(kind) => "invalid CSV: {kind.message()}"
+      :line_break_in_cell => "a row has to be on one line, so look for a stray quote"
       :missing_column(name) => "the header has no column named {name}"
       :invalid_date(text) => "expected a date such as 2027-10-31, {but_found(text)}"
       :conflicting_date(first_line) => "this version has a different date on line {first_line}"
