@@ -10,6 +10,18 @@ test "comments, blank lines and spaces are skipped" {
   expect parse(path, "# none yet\n").is_empty()
 }
 
+test "a comment begins at the start of a line, or right after a space or a tab" {
+  text = "\u{feff}#ours\n3.12 #old\n3.13\t# see issue#12\n #3.8\n##\n"
+  expect parse(path, text) == ["3.12", "3.13"]
+}
+
+test "any other # is part of its entry, all of which is quoted" {
+  expect "{problem_in("1.2.13\n1.3.1#2\n")}"
+    == `"python.txt", line 2: expected a version, but found "1.3.1#2"`
+  expect "{problem_in("C# # for Windows\nF#\n")}"
+    == `"python.txt", line 1: expected a version, but found "C#"`
+}
+
 test "a list that was saved on Windows is read" {
   expect parse(path, "\u{feff}3.11\r\n3.12\r\n") == ["3.11", "3.12"]
 }
