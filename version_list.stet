@@ -9,6 +9,13 @@ pub fn parse(path: Str, text: Str) -> List<Text> fails Problem {
   claim if succeeds { has_no_repeats(result) }
   claim if succeeds { result.all(version => is_valid_version(version)) }
 
+  // No version is a piece of something longer, whatever counts as a comment.
+  claim if succeeds {
+    every version in result {
+      any line in text.lines() { is_first_word(version, line) }
+    }
+  }
+
   // A list is refused just if a line is at fault, and the first such line is reported.
   claim succeeds == is_well_formed(text)
   claim if fails problem { problem.path == path and is_first_fault(problem, text) }
@@ -52,7 +59,24 @@ pub fn parse(path: Str, text: Str) -> List<Text> fails Problem {
 fn entry_on(line: Str) -> Str { line.cut('#').0.trim() }
 
 // The format, for claims.
-spec fn entry_of(line: Str) -> Str { line.cut('#').0.trim() }
+spec fn entry_of(line: Str) -> Str {
+  start = range_list(0, line.size).find_where(at => begins_comment(line, at)) else line.size
+  line[..start].trim()
+}
+
+spec fn begins_comment(line: [u8], at: Int) -> Bool {
+  0 <= at < line.size and line[at] == '#' and (at == 0 or line[at - 1] is ' ' | '\t')
+}
+
+// The line has only white space before the word, and has white space or nothing right after it.
+spec fn is_first_word(word: [u8], line: [u8]) -> Bool {
+  any start in 0..=line.size - word.size {
+    end = start + word.size
+    line[start..end] == word
+      and (every at in 0..start { line[at].is_space() })
+      and (end == line.size or line[end].is_space())
+  }
+}
 
 pub spec fn versions_in(text: Str) -> [Str] {
   opaque
