@@ -15,11 +15,12 @@ Skipping pre-releases can leave a required axis with nothing, which rule 3 forbi
 7. A missing or malformed file is reported with its path and line, and I get no matrix from it.
 8. A version's date comes from the closest row that covers it and from no other, whatever the order of the rows.
 9. When I'm told that a release line has ended, the version is on that line, and the table gives that line that date.
-10. Files that were accepted before there were release lines give the same axes and the same report, except where rule 13 or 14 says otherwise.
+10. Files that were accepted before there were release lines give the same axes and the same report, except where rules 13 to 15 say otherwise.
 11. Only a pre-release is ever skipped, and I'm told of each one that is.
 12. A call that doesn't ask skips nothing, and gives the same axes and report as before there was skipping, with the same exceptions.
 13. When a required axis has to keep a version that has ended, it keeps just the newest that has ended, whatever the order of the files' lines. To find it, take the last in the order among its numbered versions that have ended, and the last for each name. Of those, it's the one whose end of life is latest, and on a tie the last in the order.
 14. If I get a matrix, each line of the table below its header was blank or was read as a row of its own.
+15. Each version in an axis is a whole entry of its list, never a piece of one.
 
 ## Other rules
 - A row's version may be a release line, which is one or more numbers joined by single dots, and then `.*`. Any other `*` in a row's version is malformed, and so is one in a list's.

@@ -9,6 +9,8 @@ Keep them in one folder, such as ci/versions. Each axis has a list, such as **py
     3.12
     3.15  # no end-of-life date yet
 
+A `#` begins a comment only at the start of a line, or right after a space or a tab. Any other `#` before the comment is part of the entry, which is then malformed. So 1.3.1#2 and C# are refused, and the reason quotes all of the entry.
+
 Beside the lists is **end-of-life.csv**. Its columns may be in any order, and any others are ignored, though no two may share a name.
 
     axis,version,end_of_life
@@ -136,7 +138,7 @@ The proofs run from the bytes of the files to what `build` returns. They take th
 
 When you get a matrix:
 - Each name that you gave has just one axis, in the order that you first gave them, with the required ones first. There are no others, and no required one is empty.
-- Every version in an axis is on a line of that axis's own file.
+- Every version in an axis is the whole of a line of that axis's own file, apart from white space around it and any comment.
 - A version's end of life is the date in the closest row of end-of-life.csv that covers it in its own axis, wherever that row stands. It has none if that row says `none`, or if no row covers it.
 - Every version that isn't past its end of life is kept, or else is in `skipped`. Of those that are kept, the ones with no date, and no others, are listed as undated.
 - Every other version that's left out is in `dropped` with its date, which is on or before the run date.

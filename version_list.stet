@@ -1,4 +1,5 @@
-// An axis's version file, which has one version on each line. A # begins a comment.
+// An axis's version file, which has one version on each line. A # begins a comment at the start of
+// a line, or right after a space or a tab.
 
 import ./problems { Problem }
 import ./version { is_valid_version, is_version }
@@ -56,7 +57,18 @@ pub fn parse(path: Str, text: Str) -> List<Text> fails Problem {
   versions
 }
 
-fn entry_on(line: Str) -> Str { line.cut('#').0.trim() }
+// A # that begins no comment stays in the entry, so that 1.3.1#2 can't pass for 1.3.1.
+fn entry_on(line: Str) -> Str {
+  claim result == entry_of(line)
+
+  for at, byte in line.bytes {
+    invariant every earlier in 0..at { not begins_comment(line, earlier) }
+
+    if byte == '#' and (at == 0 or line[at - 1] is ' ' | '\t') { return line[..at].trim() }
+  }
+
+  line.trim()
+}
 
 // The format, for claims.
 spec fn entry_of(line: Str) -> Str {
