@@ -1,9 +1,7 @@
 # Notes
 
 ## Open questions about the spec
-Skipping pre-releases can leave a required axis with nothing, which rule 3 forbids. The ticket doesn't say what happens then.
-1. **What if the axis lists only pre-releases, and none has ended?** For now, the newest is kept, with a warning, and the others are skipped. So a broken alpha can still block that run. The other choice is to refuse the list.
-2. **What if its other versions have all ended?** For now, the newest of those that have ended is kept, with the usual warning, even if it's a pre-release itself. So of 3.9 and 3.15.0a1, it keeps 3.9. The other choice is to keep 3.15.0a1.
+None.
 
 ## Rules that must always hold
 1. I never test against a version that isn't in that axis's file.
@@ -21,6 +19,7 @@ Skipping pre-releases can leave a required axis with nothing, which rule 3 forbi
 13. When a required axis has to keep a version that has ended, it keeps just the newest that has ended, whatever the order of the files' lines. To find it, take the last in the order among its numbered versions that have ended, and the last for each name. Of those, it's the one whose end of life is latest, and on a tie the last in the order.
 14. If I get a matrix, each line of the table below its header was blank or was read as a row of its own.
 15. Each version in an axis is a whole entry of its list, never a piece of one.
+16. When skipping would empty a required axis, it keeps the newest version that has ended, even a pre-release, with the usual warning. If none has ended, it keeps the last pre-release in the order, with its warning.
 
 ## Other rules
 - A row's version may be a release line, which is one or more numbers joined by single dots, and then `.*`. Any other `*` in a row's version is malformed, and so is one in a list's.

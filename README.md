@@ -59,7 +59,7 @@ On 2027-01-07, that prints:
 | `skipped` | The pre-releases that were left out because you asked, oldest first |
 | `undated` | Those of `versions` that no row covers, or whose closest row says `none` |
 | `warning` | If every version of a required axis is past its end of life or is skipped, [the newest that has ended](#the-newest-that-has-ended), which is kept. It has the same fields as a dropped one |
-| `kept_pre_release` | If every version of a required axis would be skipped, the newest, which is kept |
+| `kept_pre_release` | If every version of a required axis would be skipped, the last in the order, which is kept |
 
 `report()` puts the last five into words. The names that you pass are required. Pass an axis that may come back empty as `optional: ["mysql"]`.
 
@@ -88,7 +88,7 @@ If python.txt lists 3.9.0rc1, 3.12 and 3.15.0a1, the axis then has only 3.12, an
 
 A version is a pre-release if, before any `+`, it has one of the words under [Limits](#limits) as a whole run of letters, in any case. So 2.0-SNAPSHOT, 27-ea+5 and nightly are, but 2.0-devel, 21+ea and 1.1.1a aren't. One that has ended is treated like any other version that has. A skipped one isn't listed as undated.
 
-A required axis still never comes back empty. If nothing else is left, it keeps the newest version that has ended, with the usual warning. If none has ended, it keeps its newest pre-release, and the report ends:
+A required axis still never comes back empty. If nothing else is left, it keeps the newest version that has ended, even a pre-release, with the usual warning. If none has ended, it keeps the last pre-release in the order, and the report ends:
 
     warning: kept python 3.15.0a1 so that the axis isn't empty, but it's a pre-release
 
@@ -143,10 +143,10 @@ When you get a matrix:
 - Every version that isn't past its end of life is kept, or else is in `skipped`. Of those that are kept, the ones with no date, and no others, are listed as undated.
 - Every other version that's left out is in `dropped` with its date, which is on or before the run date.
 - Nothing is skipped unless you ask, and then only a pre-release from the axis's file that hasn't ended.
-- If you ask, every such pre-release is skipped, unless a required axis lists nothing else. That axis keeps just the newest, and names it in `kept_pre_release`, which is otherwise none.
+- If you ask, every such pre-release is skipped, unless a required axis lists nothing else. That axis keeps just the last in the order, and names it in `kept_pre_release`, which is otherwise none.
 - A dropped version or a warning names a release line just when a line gave the date. The version is then on that line, and the table gives that line that date.
 - A version past its end of life is kept only if its axis is required and all of its versions have ended or are skipped. It's then [the newest that has ended](#the-newest-that-has-ended), the only one kept, and named in the warning.
-- `versions`, `dropped`, `skipped` and `undated` run from oldest to newest.
+- `versions`, `dropped`, `skipped` and `undated` are in version order.
 - The table and each list that you named were read, and none was malformed.
 - No cell of the table has an LF or a CR, even in the header or a blank row.
 

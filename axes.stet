@@ -32,7 +32,7 @@ pub type Reason = problems.Reason
 // Returns one axis for each name, in the order given, without the versions whose end of life is on
 // or before the run date. A required axis is never empty, and an optional one may be. A name that's
 // in both lists is required. With `skip_pre_releases`, it also leaves out the pre-releases that
-// haven't ended, though a required axis that lists nothing else keeps the newest.
+// haven't ended, though a required axis that lists nothing else keeps the last in the order.
 pub fn build(
   folder: grants.Readable,
   run_date: time.Date,

@@ -359,7 +359,7 @@ spec fn explains_skips(
 }
 
 // A caller that asked gets no version that could be skipped, unless it's named as kept. Then the
-// axis is required, all of its versions could be skipped, and only the newest is kept.
+// axis is required, all of its versions could be skipped, and only the last in the order is kept.
 spec fn limits_pre_releases(
   axis: Axis,
   listed: [Text],

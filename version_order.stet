@@ -1,5 +1,5 @@
-// The order of versions, and which are pre-releases, as README.md and NOTES.md give them, for
-// claims. It shares nothing with version.stet's code, so that one slip can't change both.
+// The order of versions, their names and which are pre-releases, as README.md and NOTES.md give
+// them, for claims. It shares nothing with version.stet's code, so that one slip can't change both.
 
 // 3.10rc1 is number(3), number(10), pre_release(7), number(1) and end.
 pub spec type Piece = pre_release(Int) | end | build | word(List<u8>) | number(Int)

@@ -97,6 +97,17 @@ test "a required axis keeps a version that has ended sooner than one that it can
   ]
 }
 
+test "a pre-release that has ended can be the newest that has, and gets the usual warning" {
+  axis = skipping("python,3.9.*,2025-10-31 python,3.10.*,2026-10-31", "3.9.18 3.10.0rc1 3.15.0a1")
+  expect axis.versions == ["3.10.0rc1"] and axis.skipped == ["3.15.0a1"]
+  expect axis.warning?.version == "3.10.0rc1" and axis.kept_pre_release is none
+}
+
+test "of pre-releases that haven't ended, the last in the order is kept, whatever their dates" {
+  axis = skipping("python,beta,2030-01-01 python,nightly,2028-01-01", "nightly beta 3.15.0a1")
+  expect axis.versions == ["nightly"] and axis.kept_pre_release == "nightly"
+}
+
 test "a required axis that has nothing else keeps its newest pre-release, with a warning" {
   dated = skipping(python_rows, "3.14.0rc2 3.14.0rc1")
   expect dated.versions == ["3.14.0rc2"] and dated.skipped == ["3.14.0rc1"]
