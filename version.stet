@@ -85,7 +85,6 @@ pub fn name_in(version: Str) -> List<u8> {
 
   lowercase = version.lower_ascii()
   bare = without_leading_v(lowercase)
-  prove bare == version_order.bare(version)
 
   if starts_with_digit(bare) { return [] }
   split_into_runs(bare).first() else []

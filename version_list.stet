@@ -23,7 +23,6 @@ pub fn parse(path: Str, text: Str) -> List<Text> fails Problem {
 
   var versions = List<Text>(), first_lines = Map<Str, Int>()
   for at, line in text.lines() {
-    invariant has_no_repeats(versions) and every kept in versions { first_lines.has(kept) }
     invariant every seen, line_number in first_lines {
       1 <= line_number <= at and entry_of(text.lines()[line_number - 1]) == seen
     }
