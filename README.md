@@ -164,10 +164,10 @@ The proofs rely on Stet's own libraries for how text splits into lines and CSV c
 
 ## What's only tested
 - That the order in version_order.stet is the one that projects mean. It's tried on releases, pre-releases and builds as Python, npm, Maven and Java write them, but doesn't follow each one's rules exactly. For example, 2.0-SNAPSHOT comes before 2.0-rc1, where Maven has it after.
-- That each line of the table is blank or is a row of its own, which takes the proof that no cell has a line break one step further. It's tried on drawn tables with good and stray quotes.
+- That each line of the table is blank or is a row of its own. It's only proved that no cell has a line break, and the rest is tried on random tables with good and stray quotes.
 - Which problem is reported when several files have one, and that a name you pass is refused if it's empty, has a space at either end, or has a character that can't be seen.
 - That the same files and run date give the same result, whatever the order of their lines. Every mix of five versions' dates is compared with a plain model, in two orders, with and without skipping. Every mix of six rows that nest or look alike is compared with one too, in two orders.
-- That files with no release line and no `none` give the same axes and report as they did before those were allowed, and that a call that doesn't ask to skip gives the same as it did before there was skipping.
+- That files with no release line and no `none` give the same axes and report as they did before those were allowed, and that a call that doesn't ask to skip gives the same as it did before there was skipping. The exceptions are which ended version is kept among names, a line break in a cell, and a `#` in an entry.
 - That a link out of the folder isn't followed.
 - The fakes, the demo, and the wording of a `Problem`.
 - Large files. The demo is run on a list of 200,000 versions, on as many release lines, on as many pre-releases, on as many names, and on a version with a million numbers.
