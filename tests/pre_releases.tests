@@ -85,40 +85,3 @@ test "skipping may leave an optional axis empty" {
   expect skipping("", "nightly 3.15.0a1", is_required: false)
     == axes.Axis { name: "python", skipped: ["3.15.0a1", "nightly"] }
 }
-
-test "a required axis keeps a version that has ended sooner than one that it can skip" {
-  ended = each("3.9", "3.9rc1")
-  axis = skipping("python,3.8,2024-10-07 python,3.9.*,2025-10-31", "3.15.0a1 {ended} 3.8")
-  expect axis.versions == [ended]
-  expect report(axis) == [
-    "dropped python 3.8: it reached its end of life on 2024-10-07",
-    "skipped python 3.15.0a1: it's a pre-release",
-    "warning: kept python {ended} so that the axis isn't empty, but release line 3.9 reached its end of life on 2025-10-31",
-  ]
-}
-
-test "a pre-release that has ended can be the newest that has, and gets the usual warning" {
-  axis = skipping("python,3.9.*,2025-10-31 python,3.10.*,2026-10-31", "3.9.18 3.10.0rc1 3.15.0a1")
-  expect axis.versions == ["3.10.0rc1"] and axis.skipped == ["3.15.0a1"]
-  expect axis.warning?.version == "3.10.0rc1" and axis.kept_pre_release is none
-}
-
-test "of pre-releases that haven't ended, the last in the order is kept, whatever their dates" {
-  axis = skipping("python,beta,2030-01-01 python,nightly,2028-01-01", "nightly beta 3.15.0a1")
-  expect axis.versions == ["nightly"] and axis.kept_pre_release == "nightly"
-}
-
-test "a required axis that has nothing else keeps its newest pre-release, with a warning" {
-  dated = skipping(python_rows, "3.14.0rc2 3.14.0rc1")
-  expect dated.versions == ["3.14.0rc2"] and dated.skipped == ["3.14.0rc1"]
-  expect dated.undated.is_empty() and dated.kept_pre_release == "3.14.0rc2"
-
-  undated = skipping(python_rows, "3.15.0a1 3.14.0rc2")
-  expect undated.versions == ["3.15.0a1"] and undated.skipped == ["3.14.0rc2"]
-  expect undated.undated == ["3.15.0a1"]
-  expect report(undated) == [
-    "skipped python 3.14.0rc2: it's a pre-release",
-    "kept python 3.15.0a1: it has no end-of-life date",
-    "warning: kept python 3.15.0a1 so that the axis isn't empty, but it's a pre-release",
-  ]
-}

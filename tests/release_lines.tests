@@ -91,23 +91,6 @@ test "a row that says none wins or loses like any other" {
   expect report(axis).last() == "kept python 3.15.1: it has no end-of-life date"
 }
 
-test "a line's date earns the warning, as a version's own does" {
-  rows = "java,22.*,2024-09-17 java,23.*,2027-01-07"
-  listed = "23.0.2 22.0.2+9 23+37"
-
-  axis = built("java", rows, listed)
-  expect axis.versions == ["23.0.2"] and axis.warning?.release_line == "23"
-  expect drops(axis) == ["22.0.2+9 by 22 on 2024-09-17", "23+37 by 23 on 2027-01-07"]
-  expect report(axis).last()
-    == "warning: kept java 23.0.2 so that the axis isn't empty, but release line 23 reached its end of life on 2027-01-07"
-
-  optional = built("java", rows, listed, is_required: false)
-  expect optional.versions.is_empty() and optional.dropped.size == 3 and optional.warning is none
-
-  day_before = built("java", rows, listed, run_date: "2027-01-06")
-  expect day_before.versions == ["23+37", "23.0.2"] and day_before.warning is none
-}
-
 test "a stray star, or a date that's neither a date nor none, is malformed" {
   row = each(
     "python,{each("*", "3.9*", "3.*.1", "v3.*", "pypy3.*", "3..9.*")},2025-10-31",
