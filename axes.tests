@@ -41,18 +41,6 @@ test "the report explains every version that was dropped, is undated or was kept
   ]
 }
 
-test "a version whose row says none is kept, and reported like one that has no row" {
-  expected = built(["python"])
-  Fs.write_file("end-of-life.csv", "{sample_table}\npython,3.15,none\n")
-  expect built(["python"]) == expected and expected[0].undated == ["3.15"]
-}
-
-test "a row drops a version that's spelled with capitals" {
-  Fs.write_file("Java.txt", "2.0-RC1\n2.0\n")
-  Fs.write_file("end-of-life.csv", "axis,version,end_of_life\nJava,2.0-RC1,2020-01-01\n")
-  expect summary(built(["Java"])) == "Java=2.0"
-}
-
 test "a missing list is reported, even for an optional axis" {
   missing = Problem { path: "ruby.txt", line: none, reason: :missing }
   expect problem_with(["python", "ruby"]) == missing

@@ -5,22 +5,6 @@ fn problem_in(text: Str) -> Problem {
   panic("the table was accepted")
 }
 
-test "a date belongs to one spelling of one version of one axis" {
-  table = parse("{header}node,18,2025-04-30\npostgres,18,2030-11-14\npython,3.10,2026-10-31\n")
-  expect table.end_of_life("node", "18")?.date == time.Date.of(2025, 4, 30)
-  expect table.end_of_life("postgres", "18")?.date == time.Date.of(2030, 11, 14)
-  expect table.end_of_life("python", each("18", "3.1", "3.10.4", "3")) is none
-}
-
-test "capitals, a leading v and leading zeros are all part of a spelling" {
-  table = parse("{header}Java,2.0-RC1,2020-01-01\nJava,2.0-rc1,2021-01-01\nJava,v08,2022-01-01\n")
-  expect table.end_of_life("Java", "2.0-RC1")?.date == time.Date.of(2020, 1, 1)
-  expect table.end_of_life("Java", "2.0-rc1")?.date == time.Date.of(2021, 1, 1)
-  expect table.end_of_life("Java", "v08")?.date == time.Date.of(2022, 1, 1)
-  expect table.end_of_life("Java", each("2.0-Rc1", "2.0.RC1", "V08", "v8", "08")) is none
-  expect table.end_of_life("java", "2.0-rc1") is none
-}
-
 test "a table may have no rows" { expect parse(header).end_of_life("node", "18") is none }
 
 test "a table that was saved by a spreadsheet or lined up by hand is read" {
@@ -124,31 +108,6 @@ test "none agrees only with none" {
   expect parse("{header}{undated}{undated}").end_of_life("node", "26") is none
   expect problem_in("{header}{undated}{dated}") == problem_at(3, :conflicting_date(2))
   expect problem_in("{header}{dated}{undated}") == problem_at(3, :conflicting_date(2))
-}
-
-test "a release line's row dates the versions that are on it, in its own axis" {
-  table = parse("{header}python,3.9.*,2025-10-31\n")
-  expect table.end_of_life("python", each("3.9", "3.9.18", "V3.9.2", "3.9rc1", "3.9-2"))?.date
-    == time.Date.of(2025, 10, 31)
-  expect table.end_of_life("python", each("3", "3.90", "3.09", "3-9", "13.9", "pypy3.9")) is none
-  expect table.end_of_life("node", "3.9.18") is none
-}
-
-test "the closest row wins, even if it has no date" {
-  rows: List<Text> = [
-    "go,1.*,2021-01-01",
-    "go,1.2.*,none",
-    "go,1.2.3.*,2023-01-01",
-    "go,1.2.3,2020-01-01",
-    "go,1.2.3.4,none",
-  ]
-
-  table = parse(header + (if each(true, false) { rows.reversed() } else { rows }).join("\n"))
-  expect table.end_of_life("go", "1.3.3")?.date == time.Date.of(2021, 1, 1)
-  expect table.end_of_life("go", "1.2.4") is none
-  expect table.end_of_life("go", "1.2.3.5")?.date == time.Date.of(2023, 1, 1)
-  expect table.end_of_life("go", "1.2.3")?.date == time.Date.of(2020, 1, 1)
-  expect table.end_of_life("go", "1.2.3.4") is none
 }
 
 test "a star that doesn't end a release line is reported" {

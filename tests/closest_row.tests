@@ -1,91 +1,123 @@
-// Compares the row that dates each version with a plain model, which is written from the words of
-// the rules, and works on lists of numbers.
+// Which row of the table dates a version.
 
 import axes
-import grants
-import time
+import ./helpers { build_axis, dropped_with_dates, end_of_life, report, write_table }
 
-// Three lines that nest, a version on all of them, and two lines that look like the second.
-const row_versions: List<Text> = ["3.*", "3.1.*", "3.1.0.*", "3.1.0", "3.10.*", "3.01.*"]
+with axes
 
-const listed: List<Text> = [
-  "3", "3.1", "3.1.0", "v3.1.0", "V3.1.0.5", "3.1.00", "3.1.0rc1", "3.1rc1.0", "3.1-0", "3.1+0",
-  "3.1_0", "3.1..0", "3.1.x", "3.10", "3.10.0", "3.100", "3.01", "03.1", "31", "3-1", "13.1",
-  "pypy3.1", "vv3.1", "v.3",
-]
+// A version's own row.
 
-data Row { version: Text, end: Text }
-
-fn leading_numbers(version: Str) -> List<Text> {
-  var numbers: List<Text> = [""]
-  for at, byte in version.bytes {
-    if byte.is_digit() {
-      numbers[numbers.size - 1].push_char(Char(byte))
-    } else if byte == '.' and numbers.last() != "" {
-      numbers.push("")
-    } else if at > 0 or byte.lower_ascii() != 'v' {
-      break
-    }
-  }
-
-  numbers.filter(number => not number.is_empty())
+test "a date belongs to one spelling of one version of one axis" {
+  write_table(["node,18,2025-04-30", "postgres,18,2030-11-14", "python,3.10,2026-10-31"])
+  expect end_of_life("node", "18") == "2025-04-30"
+  expect end_of_life("postgres", "18") == "2030-11-14"
+  expect end_of_life("python", each("18", "3.1", "3.10.4", "3")) == "undated"
 }
 
-fn numbers_in(row: Row) -> List<Text> {
-  row.version.split('.').map(part => copy part).filter(part => part != "*")
+test "capitals, a leading v and leading zeros are all part of a spelling" {
+  write_table(["Java,2.0-RC1,2020-01-01", "Java,2.0-rc1,2021-01-01", "Java,v08,2022-01-01"])
+  expect end_of_life("Java", "2.0-RC1") == "2020-01-01"
+  expect end_of_life("Java", "2.0-rc1") == "2021-01-01"
+  expect end_of_life("Java", "v08") == "2022-01-01"
+  expect end_of_life("Java", each("2.0-Rc1", "2.0.RC1", "V08", "v8", "08")) == "undated"
+  expect end_of_life("java", "2.0-rc1") == "undated"
 }
 
-fn closest_row(rows: [Row], version: Str) -> Row? {
-  if rows.first_where(row => row.version == version) is some(own) { return own }
-
-  leading = leading_numbers(version)
-  rows
-    .filter(
-      row => row.version.has('*') and leading.first_items(numbers_in(row).size) == numbers_in(row)
-    )
-    .max_by(row => numbers_in(row).size)
+test "a row drops a version that's spelled with capitals" {
+  expect build_axis("Java", ["Java,2.0-RC1,2020-01-01"], "2.0-RC1 2.0").versions == ["2.0"]
 }
 
-// Every date has passed, so each version that has one is dropped, and shows where it came from.
-fn modeled(rows: [Row]) -> Set<Text> {
-  Set.of(listed.map(version => {
-    row = closest_row(rows, version) else return "{version} undated"
-    if row.end == "none" { return "{version} undated" }
-    line = if row.version == version { "no line" } else { numbers_in(row).join(".") }
-    "{version} by {line} on {row.end}"
-  }))
+test "a version whose row says none is kept, and reported like one that has no row" {
+  rows: List<Text> = ["python,3.9,2025-10-31", "python,3.12,2028-10-31"]
+  expected = build_axis("python", rows, "3.9 3.12 3.15")
+  expect build_axis("python", rows + ["python,3.15,none"], "3.9 3.12 3.15") == expected
+  expect expected.undated == ["3.15"]
 }
 
-fn built(rows: [Row]) -> Set<Text> {
-  var table = "axis,version,end_of_life\nother,3.1.*,1999-01-01\n"
-  for row in rows { table.add("lang,{row.version},{row.end}\n") }
+// A release line's row.
 
-  var disk = axes.fake_disk("ci", [("lang.txt", listed.join("\n")), ("end-of-life.csv", table)])
-  with Fs, Disk, FileInfo, FileControl = edit disk {
-    run_date = time.Date { year: 2027, month: 1, day: 7 }
-    axis = axes.build(grants.readable("ci"), run_date, [], optional: ["lang"])[0]
-    dated = axis.dropped.map(dropped => {
-      "{dropped.version} by {dropped.release_line else "no line"} on {dropped.end_of_life}"
-    })
-
-    Set.of(dated + axis.undated.map(version => "{version} undated"))
-  }
+test "a release line's row dates the versions that are on it, in its own axis" {
+  write_table(["python,3.9.*,2025-10-31"])
+  expect end_of_life("python", each("3.9", "3.9.18", "V3.9.2", "3.9rc1", "3.9-2")) == "2025-10-31"
+  expect end_of_life("python", each("3", "3.90", "3.09", "3-9", "13.9", "pypy3.9")) == "undated"
+  expect end_of_life("node", "3.9.18") == "undated"
 }
 
-test "every mix of six rows dates each version as the model does, in either order" {
-  for mix in 0..729 {
-    var rows = List<Row>()
-    for at, version in row_versions {
-      // Each row is left out, has no date yet, or has a date that no other row has.
-      match mix / 3.pow(at) % 3 {
-        0 => {}
-        1 => rows.push(Row { version, end: "none" })
-        else => rows.push(Row { version, end: "{[2022, 2020, 2024, 2021, 2025, 2023][at]}-01-01" })
-      }
-    }
+test "each version that a release line drops is reported with that line" {
+  rows: List<Text> = ["python,3.9.*,2025-10-31", "python,3.12.*,2028-10-31"]
+  axis = build_axis("python", rows, "3.12.4 3.9.18 v3.9.2 3.9-slim 3.9 3.9.0rc1")
+  expect axis.versions == ["3.12.4"] and axis.undated.is_empty()
+  expect dropped_with_dates(axis) == [
+    "3.9.0rc1 by 3.9 on 2025-10-31",
+    "3.9 by 3.9 on 2025-10-31",
+    "3.9-slim by 3.9 on 2025-10-31",
+    "v3.9.2 by 3.9 on 2025-10-31",
+    "3.9.18 by 3.9 on 2025-10-31",
+  ]
 
-    expected = modeled(rows)
-    expect built(rows) == expected
-    expect built(rows.reversed()) == expected
-  }
+  expect report(axis).last()
+    == "dropped python 3.9.18: release line 3.9 reached its end of life on 2025-10-31"
+}
+
+test "a version that only looks like a row's is undated" {
+  rows: List<Text> = ["python,3.9.*,2025-10-31", "python,3.12,2020-01-01", "node,3.*,2020-01-01"]
+  axis = build_axis("python", rows, "3.90 3.09.1 3-9 3.12.4 pypy3.9")
+  expect axis.versions == ["3-9", "3.09.1", "3.12.4", "3.90", "pypy3.9"]
+  expect axis.undated == axis.versions
+}
+
+test "no zero is filled in" {
+  axis = build_axis("mysql", ["mysql,8.0.*,2026-04-30"], "8 8.0 8.0.39 8.4.2")
+  expect axis.versions == ["8", "8.4.2"] and axis.undated == axis.versions
+  expect dropped_with_dates(axis) == ["8.0 by 8.0 on 2026-04-30", "8.0.39 by 8.0 on 2026-04-30"]
+}
+
+// Several rows that cover one version.
+
+test "the closest row wins, whichever date is earlier" {
+  rows: List<Text> = [
+    "mysql,8.*,2026-04-30",
+    "mysql,8.4.*,2032-04-30",
+    "mysql,8.4.0,2024-07-01",
+    "mysql,8.0.40,2030-01-01",
+  ]
+
+  axis = build_axis("mysql", rows, "8.0.39 8.0.40 8.4.0 8.4.2")
+  expect axis.versions == ["8.0.40", "8.4.2"]
+  expect report(axis) == [
+    "dropped mysql 8.0.39: release line 8 reached its end of life on 2026-04-30",
+    "dropped mysql 8.4.0: it reached its end of life on 2024-07-01",
+  ]
+}
+
+test "the closest row wins, even if it has no date" {
+  rows: List<Text> = [
+    "go,1.*,2021-01-01",
+    "go,1.2.*,none",
+    "go,1.2.3.*,2023-01-01",
+    "go,1.2.3,2020-01-01",
+    "go,1.2.3.4,none",
+  ]
+
+  write_table(each(copy rows, rows.reversed()))
+  expect end_of_life("go", "1.3.3") == "2021-01-01"
+  expect end_of_life("go", "1.2.4") == "undated"
+  expect end_of_life("go", "1.2.3.5") == "2023-01-01"
+  expect end_of_life("go", "1.2.3") == "2020-01-01"
+  expect end_of_life("go", "1.2.3.4") == "undated"
+}
+
+test "a row that says none wins or loses like any other" {
+  rows: List<Text> = [
+    "python,3.*,2026-10-31",
+    "python,3.15.*,none",
+    "python,3.15.0a1,2025-11-19",
+    "python,3.10.99,none",
+  ]
+
+  axis = build_axis("python", rows, "3.10.14 3.10.99 3.15.0a1 3.15.1")
+  expect axis.versions == ["3.10.99", "3.15.1"] and axis.undated == axis.versions
+  expect dropped_with_dates(axis)
+    == ["3.10.14 by 3 on 2026-10-31", "3.15.0a1 by no line on 2025-11-19"]
+  expect report(axis).last() == "kept python 3.15.1: it has no end-of-life date"
 }

@@ -58,6 +58,14 @@ pub fn build_axis(
   axis
 }
 
+// Returns the date that the table gives the version, or "undated". On the last day that can be
+// written, every version that has a date is dropped, and so shows it.
+pub fn end_of_life(axis_name: Str, version: Str) -> Text {
+  write_list(axis_name, version)
+  axis = build_matrix([], optional: [axis_name], run_date: "9999-12-31")[0]
+  if axis.undated == [version] { "undated" } else { "{axis.dropped[0].end_of_life}" }
+}
+
 // Reading an axis.
 
 pub fn report(axis: Axis) -> List<Text> { axis.report().map(line => "{line}") }
