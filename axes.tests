@@ -1,5 +1,3 @@
-import unicode
-
 with Fs, Disk, FileInfo, FileControl = sample_disk(".")
 
 const today = time.Date { year: 2027, month: 1, day: 7 }
@@ -80,34 +78,6 @@ test "the first problem is reported: the table's, then a required list's, then a
   Fs.write_file("end-of-life.csv", "")
   expect problem_with(["ruby"]).path == "end-of-life.csv"
   expect problem_with([]).path == "end-of-life.csv"
-}
-
-test "a malformed row is reported, whichever axis it's for" {
-  Fs.write_file("end-of-life.csv", "axis,version,end_of_life\nruby,3.1,soon\n")
-  expect problem_with(["python"])
-    == Problem { path: "end-of-life.csv", line: 2, reason: :invalid_date("soon") }
-}
-
-test "a row whose axis was pasted with a no-break space is reported" {
-  Fs.write_file("end-of-life.csv", "axis,version,end_of_life\npython\u{a0},3.9,2025-10-31\n")
-  expect problem_with(["python"])
-    == Problem { path: "end-of-life.csv", line: 2, reason: :invalid_axis_name("python\u{a0}") }
-}
-
-test "a row that only looks right is reported, whatever is hidden in it" {
-  hidden = List
-    .filled_by(0x10000, code => code)
-    .filter_map(code => Char.of(u32(code)))
-    .filter(char => Int(char) > 0x7f and (char.is_space() or unicode.is_default_ignorable(char)))
-  expect hidden.has('\u{a0}') and hidden.has('\u{200b}') and hidden.has('\u{202a}')
-
-  row = "python,3.9,2025-10-31"
-  at = each(0..=row.size)
-  for char in hidden {
-    Fs.write_file("end-of-life.csv", "axis,version,end_of_life\n{row[..at]}{char}{row[at..]}\n")
-    problem = problem_with(["python"])
-    expect problem.path == "end-of-life.csv" and problem.line == 2
-  }
 }
 
 test "a name that no row could have is refused, since a cell's spaces are trimmed" {

@@ -1,7 +1,7 @@
 // The helpers for all of the tests in this folder. A file that uses them says "with axes", so each
 // of its tests starts with the sample files of axes.fakes in ci/versions.
 
-import axes { Axis }
+import axes { Axis, Problem }
 import grants
 import time
 
@@ -9,6 +9,7 @@ with axes
 
 const today = "2027-01-07"
 
+pub const table_path = "end-of-life.csv"
 pub const header = "axis,version,end_of_life\n"
 
 pub fn date(text: Str) -> time.Date { time.Date.parse(text) else panic("not a date") }
@@ -22,7 +23,7 @@ pub fn write_list(axis_name: Str, listed: Str) {
   write_file("{axis_name}.txt", listed.replace(" ", "\n"))
 }
 
-pub fn write_table(rows: [Text]) { write_file("end-of-life.csv", header + rows.join("\n")) }
+pub fn write_table(rows: [Text]) { write_file(table_path, header + rows.join("\n")) }
 
 // Calling the package.
 
@@ -64,6 +65,17 @@ pub fn end_of_life(axis_name: Str, version: Str) -> Text {
   write_list(axis_name, version)
   axis = build_matrix([], optional: [axis_name], run_date: "9999-12-31")[0]
   if axis.undated == [version] { "undated" } else { "{axis.dropped[0].end_of_life}" }
+}
+
+pub fn problem_with(required: [Text], optional: [Text] = []) -> Problem {
+  _ = build_matrix(required, optional) catch problem { return problem }
+  panic("the axes were built")
+}
+
+// Writes one file, and returns the problem that a call for python then has.
+pub fn problem_in(path: Str, contents: [u8]) -> Problem {
+  write_file(path, contents)
+  problem_with(["python"])
 }
 
 // Reading an axis.
