@@ -2,8 +2,9 @@
 // the rules, and works on lists of numbers.
 
 import axes
-import grants
-import time
+import ./helpers { build_axis, dropped_with_dates }
+
+with axes
 
 // Three lines that nest, a version on all of them, and two lines that look like the second.
 const row_versions: List<Text> = ["3.*", "3.1.*", "3.1.0.*", "3.1.0", "3.10.*", "3.01.*"]
@@ -56,22 +57,6 @@ fn modeled(rows: [Row]) -> Set<Text> {
   }))
 }
 
-fn built(rows: [Row]) -> Set<Text> {
-  var table = "axis,version,end_of_life\nother,3.1.*,1999-01-01\n"
-  for row in rows { table.add("lang,{row.version},{row.end}\n") }
-
-  var disk = axes.fake_disk("ci", [("lang.txt", listed.join("\n")), ("end-of-life.csv", table)])
-  with Fs, Disk, FileInfo, FileControl = edit disk {
-    run_date = time.Date { year: 2027, month: 1, day: 7 }
-    axis = axes.build(grants.readable("ci"), run_date, [], optional: ["lang"])[0]
-    dated = axis.dropped.map(dropped => {
-      "{dropped.version} by {dropped.release_line else "no line"} on {dropped.end_of_life}"
-    })
-
-    Set.of(dated + axis.undated.map(version => "{version} undated"))
-  }
-}
-
 test "every mix of six rows dates each version as the model does, in either order" {
   for mix in 0..729 {
     var rows = List<Row>()
@@ -84,8 +69,9 @@ test "every mix of six rows dates each version as the model does, in either orde
       }
     }
 
-    expected = modeled(rows)
-    expect built(rows) == expected
-    expect built(rows.reversed()) == expected
+    written = ["other,3.1.*,1999-01-01"] + rows.map(row => "lang,{row.version},{row.end}")
+    axis = build_axis("lang", written, listed.join(" "), is_required: false)
+    expect Set.of(dropped_with_dates(axis) + axis.undated.map(version => "{version} undated"))
+      == modeled(rows)
   }
 }

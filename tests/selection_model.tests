@@ -1,8 +1,10 @@
-// Compares the package with a plain model, which is written from the spec's words.
+// Compares what's kept, dropped and skipped with a plain model, which is written from the spec's
+// words.
 
 import axes
-import grants
-import time
+import ./helpers { build_matrix, write_list, write_table }
+
+with axes
 
 // Sets of versions from oldest to newest, which isn't their order as text. In the second, both the
 // oldest and the newest are pre-releases. The last two have names, some of which are shared.
@@ -25,7 +27,7 @@ table name_of(version: Str) -> Str {
 }
 
 // The run date is the first of a year, so that a comparison of months or days would be wrong.
-const run_date = time.Date { year: 2027, month: 1, day: 1 }
+const run_date = "2027-01-01"
 
 table Status    | end_of_life: Str {
   unlisted      | "2030-01-01"
@@ -87,23 +89,21 @@ fn place_of_newest(ended: [Text]) -> Int {
 
 // The files have the versions in the given order. The table also has long-past dates for the same
 // versions of another axis.
-fn built(statuses: [Status], call: Call, order: [Int]) -> List<axes.Axis> {
-  known = call.known
-  var list = "", rows = "axis,version,end_of_life\n"
+fn build_mix(statuses: [Status], call: Call, order: [Int]) -> List<axes.Axis> {
+  var listed = List<Text>(), rows = List<Text>()
   for at in order {
-    if statuses[at] is not :unlisted { list.add("{known[at]}\n") }
-    if statuses[at] is not :undated { rows.add("lang,{known[at]},{statuses[at].end_of_life}\n") }
-    rows.add("other,{known[at]},1999-01-01\n")
+    version = call.known[at]
+    if statuses[at] is not :unlisted { listed.push(version) }
+    if statuses[at] is not :undated { rows.push("lang,{version},{statuses[at].end_of_life}") }
+    rows.push("other,{version},1999-01-01")
   }
 
-  var disk = axes.fake_disk("ci", [("lang.txt", list), ("end-of-life.csv", rows)])
-  with Fs, Disk, FileInfo, FileControl = edit disk {
-    folder = grants.readable("ci")
-    if call.is_required {
-      axes.build(folder, run_date, ["lang"], [], call.skip_pre_releases)
-    } else {
-      axes.build(folder, run_date, [], ["lang"], call.skip_pre_releases)
-    }
+  write_list("lang", listed.join(" "))
+  write_table(rows)
+  if call.is_required {
+    build_matrix(["lang"], [], run_date, call.skip_pre_releases)
+  } else {
+    build_matrix([], ["lang"], run_date, call.skip_pre_releases)
   }
 }
 
@@ -133,13 +133,16 @@ test "every mix of five versions' dates gives the model's axis, however the file
   for mix in 0..625 {
     statuses = [first] + [1, 5, 25, 125].map(place => Status.all[mix / place % 5])
     if call.is_required and statuses.all(status => status is :unlisted) {
-      expect built(statuses, call, [0, 1, 2, 3, 4]) fails axes.Problem { reason: :no_versions, .. }
+      expect build_mix(statuses, call, [0, 1, 2, 3, 4]) fails axes.Problem {
+        reason: :no_versions,
+        ..,
+      }
 
       continue
     }
 
-    matrix = built(statuses, call, [4, 1, 0, 3, 2])
+    matrix = build_mix(statuses, call, [4, 1, 0, 3, 2])
     expect matrix.map(outcome_of) == [modeled(statuses, call)]
-    expect matrix == built(statuses, call, [2, 3, 0, 1, 4])
+    expect matrix == build_mix(statuses, call, [2, 3, 0, 1, 4])
   }
 }
