@@ -1,7 +1,7 @@
 // Which versions are dropped on a run date.
 
 import axes { Axis, Dropped }
-import ./helpers { build_axis, date, dropped_versions }
+import ./helpers { build_axis, date, dropped_versions, report }
 
 with axes
 
@@ -22,6 +22,19 @@ test "a version is dropped from the day of its end of life" {
   expect build_axis("node", rows, "20 22", run_date: each("2026-04-30", "2026-05-01"))
     == Axis { name: "node", versions: ["22"], dropped: [dropped] }
   expect "{dropped}" == "dropped node 20: it reached its end of life on 2026-04-30"
+}
+
+test "a release line may end on a leap day" {
+  go_rows: List<Text> = ["go,1.22.*,2028-02-29"]
+  day_before = build_axis("go", go_rows, "1.22.5 1.30", run_date: "2028-02-28")
+  expect day_before.versions == ["1.22.5", "1.30"]
+
+  axis = build_axis("go", go_rows, "1.22.5 1.30", run_date: "2028-02-29")
+  expect axis.versions == ["1.30"]
+  expect report(axis) == [
+    "dropped go 1.22.5: release line 1.22 reached its end of life on 2028-02-29",
+    "kept go 1.30: it has no end-of-life date",
+  ]
 }
 
 test "a newer version can end before an older one" {

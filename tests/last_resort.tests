@@ -1,7 +1,10 @@
 // Which version a required axis keeps when it would otherwise be empty.
 
-import axes
-import ./helpers { build_axis, dropped_versions, dropped_with_dates, report }
+import axes { Axis, Dropped }
+import ./helpers {
+  build_axis, build_matrix, date, dropped_versions, dropped_with_dates, report, write_list,
+  write_table,
+}
 
 with axes
 
@@ -25,6 +28,12 @@ test "of numbered versions, the last in the order is kept, and not the one that 
 test "numbered versions go by their numbers, with or without a v" {
   axis = build_axis("node", ["node,20.*,2026-04-30", "node,21.*,2024-06-01"], "v20.19.0 21.7.3")
   expect axis.versions == ["21.7.3"]
+}
+
+test "of four spellings of one number, the last as text is kept" {
+  axis = build_axis("pg", ["pg,9.*,2021-11-11"], "9.6.0 v9.6 9.06 9.6")
+  expect axis.versions == ["v9.6"] and axis.warning?.release_line == "9"
+  expect dropped_versions(axis) == ["9.06", "9.6", "9.6.0"]
 }
 
 test "a release line's date earns the warning, as a version's own does" {
@@ -139,4 +148,28 @@ test "the dates of pre-releases that haven't ended don't decide which is kept" {
   rows: List<Text> = ["python,beta,2030-01-01", "python,nightly,2028-01-01"]
   axis = build_axis("python", rows, "nightly beta 3.15.0a1", skip_pre_releases: true)
   expect axis.versions == ["nightly"] and axis.kept_pre_release == "nightly"
+}
+
+test "in one call, a required axis keeps a pre-release and an optional one keeps nothing" {
+  write_table(["node,18.*,2025-04-30"])
+  write_list("python", "3.15.0a1 3.15.0b1")
+  write_list("node", "18.20.4 25.0.0-rc.1")
+
+  python = Axis {
+    name: "python",
+    versions: ["3.15.0b1"],
+    skipped: ["3.15.0a1"],
+    undated: ["3.15.0b1"],
+    kept_pre_release: "3.15.0b1",
+  }
+
+  dropped = Dropped {
+    axis: "node",
+    version: "18.20.4",
+    end_of_life: date("2025-04-30"),
+    release_line: "18",
+  }
+
+  node = Axis { name: "node", dropped: [dropped], skipped: ["25.0.0-rc.1"] }
+  expect build_matrix(["python"], optional: ["node"], skip_pre_releases: true) == [python, node]
 }

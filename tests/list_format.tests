@@ -31,6 +31,13 @@ test "any other # is part of its entry, all of which is quoted" {
     == `"python.txt", line 1: expected a version, but found "C#"`
 }
 
+test "a # after a no-break space begins no comment, and the reason names that character" {
+  write_file("node.txt", "18\n20\u{a0}# LTS\n")
+  problem = problem_with(["node"])
+  expect problem == Problem { path: "node.txt", line: 2, reason: :invalid_version("20\u{a0}# LTS") }
+  expect "{problem}".ends_with("which has the character U+00A0")
+}
+
 test "a list that was saved on Windows is read" {
   expect versions_in("\u{feff}3.11\r\n3.12\r\n") == ["3.11", "3.12"]
 }

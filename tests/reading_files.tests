@@ -30,6 +30,11 @@ test "bytes that aren't UTF-8 are reported with their line" {
   expect problem_in(path, contents) == Problem { path, line: 3, reason: :not_utf8 }
 }
 
+test "bytes that aren't UTF-8 are reported before a malformed line above them" {
+  write_file("node.txt", concat(["18,\n20\n# caf", [u8(0xe9)]]))
+  expect "{problem_with(["node"])}" == `"node.txt", line 3: the text isn't UTF-8`
+}
+
 test "the first problem is reported: the table's, then a required list's, then an optional one's" {
   expect problem_with(["python", "ruby", "go"], optional: ["ada"]).path == "ruby.txt"
 

@@ -29,6 +29,15 @@ test "a table that was saved by a spreadsheet or lined up by hand is read" {
   expect end_of_life("node", "18") == "2025-04-30"
 }
 
+test "every cell may have quotes around it" {
+  lines = [`"axis","version","end_of_life"`, `"node","18.*","2025-04-30"`, `"node","26.*","none"`]
+  write_file(table_path, lines.map(line => "{line}\r\n").join(""))
+  write_list("node", "26.1.0 18.20.4")
+  axis = build_matrix(["node"])[0]
+  expect axis.versions == ["26.1.0"] and axis.undated == ["26.1.0"]
+  expect dropped_with_dates(axis) == ["18.20.4 by 18 on 2025-04-30"]
+}
+
 test "spaces don't make an empty line or an unnamed column malformed" {
   gap = each("", " ", "\t ")
   text = "{gap}\naxis,version,end_of_life,{gap},{gap}\n{gap}\nnode,18,2025-04-30,,\n{gap}"
@@ -77,6 +86,18 @@ test "a row that's malformed in another way is reported" {
     == problem_at(2, :invalid_csv(:wrong_cell_count))
   expect problem_in_table("{header}\"node,18,2025-04-30\n\n")
     == problem_at(2, :invalid_csv(:unclosed_quote))
+}
+
+test "a row with several faults gets the reason for the first" {
+  (row, reason) = each(
+    ("a/b,<1", "invalid CSV: a row has a different number of cells than the header"),
+    ("a/b,<1,soon", "expected an axis name, but found a/b"),
+    ("node,<1,soon", `expected a version, but found "<1"`),
+    ("node,1,soon", "expected a date such as 2027-10-31, but found soon"),
+  )
+
+  problem = problem_in_table("{header}{row}\n")
+  expect problem.line == 2 and "{problem.reason}" == reason
 }
 
 test "a malformed row is reported, whichever axis it's for" {
