@@ -6,7 +6,8 @@ import time
 import ./layout { is_axis_name, is_valid_axis_name, table_path }
 import ./problems { Problem, Reason }
 import ./release_line {
-  count_of_numbers, is_line_pattern, is_on_line, is_valid_line_pattern, lines_of,
+  count_of_numbers, is_line_pattern, is_on_line, is_valid_line_pattern, line_in_pattern,
+  line_in_pattern_spec, lines_of, pattern_of, pattern_of_spec,
 }
 import ./version { is_valid_version, is_version }
 
@@ -16,18 +17,21 @@ pub type Table {
   // The key is a row's axis and version as they're written, so 3.9 and 3.9.* are apart.
   entries: Map<(Text, Text), Entry>,
 
-  // The size of each release line that has a row. Lines of other sizes aren't looked up, since a
+  // The size of each release line that has a row. Those of other sizes aren't looked up, since a
   // version with very many numbers would then take quadratic time.
-  line_sizes: Set<Int>,
+  release_line_sizes: Set<Int>,
 }
-  claim every (_, version), _ in @entries {
-    if version.strip_suffix(".*") is some(line) { @line_sizes.has(line.size) }
+  claim every (_, written), _ in @entries {
+    if line_in_pattern_spec(written) is some(release_line) {
+      @release_line_sizes.has(release_line.size)
+    }
   }
 
-type Entry { end: End, line: Int }
+// What a row says, and where it is in the file.
+type Entry { date: DateCell, line_number: Int }
 
 // What a row has in its end_of_life column, where `none` means that no date has been announced.
-type End = on(time.Date) | unannounced
+type DateCell = on(time.Date) | unannounced
 
 // A version's date, and the numbers of the release line that gave it, unless its own row did.
 pub data EndOfLife { date: time.Date, release_line: Text? }
@@ -36,39 +40,44 @@ pub data EndOfLife { date: time.Date, release_line: Text? }
 pub fn Table.end_of_life(self, axis: Str, version: Str) -> EndOfLife? {
   claim is_from_closest_row(result, self, axis, version)
   claim if result is some(end) {
-    is_true_of_line(self, axis, version, end.release_line, end.date)
+    is_true_of_release_line(self, axis, version, end.release_line, end.date)
   }
 
-  if @end_in_row(axis, version) is some(end) {
+  if @date_in_row(axis, version) is some(date_cell) {
     prove is_closest(self, axis, version, version)
-    return EndOfLife { date: try end.date(), release_line: none }
+    return EndOfLife { date: try date_cell.announced(), release_line: none }
   }
 
-  lines = lines_of(version)
-  for at, line in reverse lines {
+  release_lines = lines_of(version)
+  for at, release_line in reverse release_lines {
     invariant every written: Text {
-      if written.bytes.strip_suffix(".*") is some(closer)
+      if line_in_pattern_spec(written) is some(closer)
           and is_on_line(version, closer)
           and count_of_numbers(closer) > at {
-        @end_in_row(axis, written) is none
+        @date_in_row(axis, written) is none
       }
     }
 
-    if @line_sizes.has(line.size) and @end_in_row(axis, "{line}.*") is some(end) {
-      prove is_closest(self, axis, "{line}.*", version)
-      return EndOfLife { date: try end.date(), release_line: line }
+    if not @release_line_sizes.has(release_line.size) { continue }
+
+    pattern = pattern_of(release_line)
+    if @date_in_row(axis, pattern) is some(date_cell) {
+      prove is_closest(self, axis, pattern, version)
+      return EndOfLife { date: try date_cell.announced(), release_line }
     }
   }
 
   none
 }
 
-fn End.date(self) -> time.Date? {
+fn DateCell.announced(self) -> time.Date? {
   if self is :on(date) { date } else { none }
 }
 
 // Returns none if no row has just this axis and version.
-fn Table.end_in_row(self, axis: Str, version: Str) -> End? { @entries.get((axis, version))?.end }
+fn Table.date_in_row(self, axis: Str, written: Str) -> DateCell? {
+  @entries.get((axis, written))?.date
+}
 
 // Every row is checked, so a mistake is found whichever axes a caller asks for.
 pub fn parse(text: Str) -> Table fails Problem {
@@ -80,8 +89,12 @@ pub fn parse(text: Str) -> Table fails Problem {
   claim if succeeds {
     header = header_in(text)
     every row in rows_in(text) {
-      end_in(header, rows_in(text), cell_in(header, row, "axis"), cell_in(header, row, "version"))
-        == parsed_end(cell_in(header, row, "end_of_life"))
+      date_in_rows(
+        header,
+        rows_in(text),
+        cell_in(header, row, "axis"),
+        cell_in(header, row, "version"),
+      ) == parse_date_cell_spec(cell_in(header, row, "end_of_life"))
     }
   } by {
     every_row_counts(header_in(text), rows_in(text), rows_in(text).size)
@@ -101,7 +114,7 @@ pub fn parse(text: Str) -> Table fails Problem {
   prove header == header_in(text)
   check_header(reader.line, header)
 
-  var table = Table { entries: Map(), line_sizes: Set() }
+  var table = Table { entries: Map(), release_line_sizes: Set() }
   while next_row(edit reader) {
     invariant is_ready(reader)
       and 0 <= done <= rows.size
@@ -110,7 +123,7 @@ pub fn parse(text: Str) -> Table fails Problem {
     invariant every at in 0..done { is_good_row(header, rows, at) }
     invariant every axis: Text {
       every version: Text {
-        table.end_in_row(axis, version) == end_in(header, rows[..done], axis, version)
+        table.date_in_row(axis, version) == date_in_rows(header, rows[..done], axis, version)
       }
     }
 
@@ -151,7 +164,7 @@ fn next_row(edit reader: csv.Reader) -> Bool {
     invariant is_ready(reader) and filled_rows(reader.remaining()) == rows
     invariant is_one_line_csv(reader.remaining()) == is_one_line_csv((old reader).remaining())
 
-    has_row = reader.next() catch error { fail csv_problem(error, row_line: reader.line) }
+    has_row = reader.next() catch error { fail csv_problem(error, row_line_number: reader.line) }
     if not has_row { return false }
 
     // Two stray quotes make one cell of all that's between them, which would hide the rows there.
@@ -164,15 +177,15 @@ fn next_row(edit reader: csv.Reader) -> Bool {
 }
 
 // If the error is below the line where its row begins, a cell's line break came before it.
-fn csv_problem(error: csv.ParseError, row_line: Int) -> Problem {
-  if error.line > row_line {
-    problem_at(row_line, :line_break_in_cell)
+fn csv_problem(error: csv.ParseError, row_line_number: Int) -> Problem {
+  if error.line > row_line_number {
+    problem_at(row_line_number, :line_break_in_cell)
   } else {
     problem_at(error.line, :invalid_csv(error.kind))
   }
 }
 
-fn check_header(line: Int, header: [Text]) {
+fn check_header(line_number: Int, header: [Text]) {
   claim succeeds == is_good_header(header)
   claim if fails problem { is_in_table(problem) }
 
@@ -181,14 +194,14 @@ fn check_header(line: Int, header: [Text]) {
     invariant every other: Text { seen.has(other) == header[..at].has(other) }
 
     if not name.is_empty() and seen.has(name) {
-      fail problem_at(line, :invalid_csv(:duplicate_column))
+      fail problem_at(line_number, :invalid_csv(:duplicate_column))
     }
 
     seen.add(name)
   }
 
   if columns.first_where(name => not header.has(name)) is some(name) {
-    fail problem_at(line, :missing_column(name))
+    fail problem_at(line_number, :missing_column(name))
   }
 }
 
@@ -201,42 +214,49 @@ fn cell(header: [Text], row: [Text], column: Str) -> Str {
   row[at].trim()
 }
 
-fn Table.add_row(edit self, line: Int, axis: Str, version: Str, date_text: Str) {
-  claim succeeds
-    == is_good_entry(axis, version, parsed_end(date_text), (old self).end_in_row(axis, version))
+fn Table.add_row(edit self, line_number: Int, axis: Str, version: Str, date_text: Str) {
+  claim succeeds == is_good_entry(
+    axis,
+    version,
+    parse_date_cell_spec(date_text),
+    (old self).date_in_row(axis, version),
+  )
   claim if fails problem { is_in_table(problem) }
   claim if succeeds {
     every other_axis: Text {
       every other_version: Text {
-        @end_in_row(other_axis, other_version)
+        @date_in_row(other_axis, other_version)
           == if other_axis == axis and other_version == version {
-            parsed_end(date_text)
+            parse_date_cell_spec(date_text)
           } else {
-            (old self).end_in_row(other_axis, other_version)
+            (old self).date_in_row(other_axis, other_version)
           }
       }
     }
   }
 
-  if not is_axis_name(axis) { fail problem_at(line, :invalid_axis_name(axis)) }
+  if not is_axis_name(axis) { fail problem_at(line_number, :invalid_axis_name(axis)) }
   if not is_version(version) and not is_line_pattern(version) {
-    fail problem_at(line, :invalid_version(version))
+    fail problem_at(line_number, :invalid_version(version))
   }
 
-  end = parse_end(date_text) else fail problem_at(line, :invalid_date(date_text))
+  date = parse_date_cell(date_text) else fail problem_at(line_number, :invalid_date(date_text))
 
   // If either date won, the order of the rows would decide whether the version is dropped.
-  first = @entries.get_or_insert((axis, version), Entry { end, line })
-  if first.end != end { fail problem_at(line, :conflicting_date(first.line)) }
-  if version.strip_suffix(".*") is some(numbers) { @line_sizes.add(numbers.size) }
+  first = @entries.get_or_insert((axis, version), Entry { date, line_number })
+  if first.date != date {
+    fail problem_at(line_number, :conflicting_date(first.line_number))
+  }
+
+  if line_in_pattern(version) is some(release_line) { @release_line_sizes.add(release_line.size) }
 }
 
-fn parse_end(text: Str) -> End? {
-  if text == "none" { End.unannounced } else { End.on(try time.Date.parse(text)) }
+fn parse_date_cell(text: Str) -> DateCell? {
+  if text == "none" { DateCell.unannounced } else { DateCell.on(try time.Date.parse(text)) }
 }
 
-fn problem_at(line: Int, take reason: Reason) -> Problem {
-  Problem { path: table_path, line, reason }
+fn problem_at(line_number: Int, take reason: Reason) -> Problem {
+  Problem { path: table_path, line: line_number, reason }
 }
 
 // The format, for claims. How a text splits into rows and cells is the csv package's definition.
@@ -268,28 +288,29 @@ spec fn cell_in(header: Row, row: Row, column: Str) -> [u8] {
   row.get(at) else []
 }
 
-spec fn parsed_end(cell: [u8]) -> End? {
-  if time.parsed_date(cell) is some(date) { return End.on(date) }
-  if cell == "none" { End.unannounced } else { none }
+spec fn parse_date_cell_spec(cell: [u8]) -> DateCell? {
+  if time.parsed_date(cell) is some(date) { return DateCell.on(date) }
+  if cell == "none" { DateCell.unannounced } else { none }
 }
 
-// The end in the last of the rows that has just this axis and version.
-spec fn end_in(header: Row, rows: [Row], axis: [u8], version: [u8]) -> End? {
+// The date in the last of the rows that has just this axis and version.
+spec fn date_in_rows(header: Row, rows: [Row], axis: [u8], version: [u8]) -> DateCell? {
   row = rows.last() else return none
   if cell_in(header, row, "axis") == axis and cell_in(header, row, "version") == version {
-    parsed_end(cell_in(header, row, "end_of_life"))
+    parse_date_cell_spec(cell_in(header, row, "end_of_life"))
   } else {
-    end_in(header, rows[..rows.size - 1], axis, version)
+    date_in_rows(header, rows[..rows.size - 1], axis, version)
   }
 }
 
-// Looking up any axis and version gives the end in its row of the text, or none if it has no row.
+// Looking up any axis and version gives the date in its row of the text, or none if it has no row.
 pub spec fn has_dates_of(table: Table, text: Str) -> Bool {
   opaque
 
   every axis: Text {
     every version: Text {
-      table.end_in_row(axis, version) == end_in(header_in(text), rows_in(text), axis, version)
+      table.date_in_row(axis, version)
+        == date_in_rows(header_in(text), rows_in(text), axis, version)
     }
   }
 }
@@ -302,10 +323,10 @@ spec fn is_from_closest_row(found: EndOfLife?, table: Table, axis: Str, version:
     and every written: Text {
       if is_closest(table, axis, written, version) {
         match found {
-          none => table.end_in_row(axis, written) == End.unannounced
-          some(end) => table.end_in_row(axis, written) == End.on(end.date)
-            and if end.release_line is some(line) {
-              written == line.bytes + ".*"
+          none => table.date_in_row(axis, written) == DateCell.unannounced
+          some(end) => table.date_in_row(axis, written) == DateCell.on(end.date)
+            and if end.release_line is some(release_line) {
+              written == pattern_of_spec(release_line)
             } else {
               written == version
             }
@@ -315,29 +336,30 @@ spec fn is_from_closest_row(found: EndOfLife?, table: Table, axis: Str, version:
 }
 
 // If a release line is named, the version is on it, and its row has this date.
-pub spec fn is_true_of_line(
+pub spec fn is_true_of_release_line(
   table: Table,
   axis: Str,
   version: Str,
   release_line: Text?,
   date: time.Date,
 ) -> Bool {
-  line = release_line else return true
-  is_on_line(version, line) and any written: Text {
-    written == line.bytes + ".*" and table.end_in_row(axis, written) == End.on(date)
+  numbers = release_line else return true
+  is_on_line(version, numbers) and any written: Text {
+    written == pattern_of_spec(numbers) and table.date_in_row(axis, written) == DateCell.on(date)
   }
 }
 
 spec fn is_closest(table: Table, axis: Str, written: Str, version: Str) -> Bool {
-  table.end_in_row(axis, written) is not none and covers(written, version) and every other: Text {
-    if table.end_in_row(axis, other) is not none and covers(other, version) {
+  table.date_in_row(axis, written) is not none and covers(written, version) and every other: Text {
+    if table.date_in_row(axis, other) is not none and covers(other, version) {
       not is_closer(other, written, version)
     }
   }
 }
 
 spec fn covers(written: [u8], version: [u8]) -> Bool {
-  written == version or (written.strip_suffix(".*") is some(line) and is_on_line(version, line))
+  written == version
+    or (line_in_pattern_spec(written) is some(release_line) and is_on_line(version, release_line))
 }
 
 spec fn is_closer(a: [u8], b: [u8], version: [u8]) -> Bool {
@@ -381,17 +403,17 @@ spec fn is_good_row(header: Row, rows: [Row], at: Int) -> Bool {
   row = rows.get(at) else return false
   axis = cell_in(header, row, "axis")
   version = cell_in(header, row, "version")
-  end = parsed_end(cell_in(header, row, "end_of_life"))
+  date = parse_date_cell_spec(cell_in(header, row, "end_of_life"))
   row.size == header.size
-    and is_good_entry(axis, version, end, end_in(header, rows[..at], axis, version))
+    and is_good_entry(axis, version, date, date_in_rows(header, rows[..at], axis, version))
 }
 
-// `earlier` is the end that the rows above this one give to its axis and version.
-spec fn is_good_entry(axis: [u8], version: [u8], end: End?, earlier: End?) -> Bool {
+// `earlier` is the date that the rows above this one give to its axis and version.
+spec fn is_good_entry(axis: [u8], version: [u8], date: DateCell?, earlier: DateCell?) -> Bool {
   is_valid_axis_name(axis)
     and (is_valid_version(version) or is_valid_line_pattern(version))
-    and end is not none
-    and (earlier is none or earlier == end)
+    and date is not none
+    and (earlier is none or earlier == date)
 }
 
 spec fn is_in_table(problem: Problem) -> Bool {
@@ -413,8 +435,12 @@ proof fn every_row_counts(header: Row, rows: [Row], end: Int) {
 
   claim if every at in 0..end { is_good_row(header, rows, at) } {
     every row in rows[..end] {
-      end_in(header, rows[..end], cell_in(header, row, "axis"), cell_in(header, row, "version"))
-        == parsed_end(cell_in(header, row, "end_of_life"))
+      date_in_rows(
+        header,
+        rows[..end],
+        cell_in(header, row, "axis"),
+        cell_in(header, row, "version"),
+      ) == parse_date_cell_spec(cell_in(header, row, "end_of_life"))
     }
   }
 

@@ -1,5 +1,5 @@
 // Release lines, and which versions are on them. A line goes by its numbers, such as 3.9, and a row
-// of the table writes it as 3.9.*.
+// of the table writes it as a pattern, such as 3.9.*.
 
 const digits = ascii_set("0123456789")
 
@@ -7,9 +7,19 @@ const digits = ascii_set("0123456789")
 pub fn is_line_pattern(text: Str) -> Bool {
   claim result == is_valid_line_pattern(text)
 
-  line = text.strip_suffix(".*") else return false
+  line = line_in_pattern(text) else return false
   lines_of(line).last() == line
 }
+
+// Returns 3.9.* for 3.9.
+pub fn pattern_of(line: Str) -> Text {
+  claim result == pattern_of_spec(line)
+
+  "{line}.*"
+}
+
+// Returns 3.9 for 3.9.*, and none for a plain version. It doesn't check the numbers.
+pub fn line_in_pattern(text: Str) -> Str? { text.strip_suffix(".*") }
 
 // Returns the lines that the version is on, from the widest to the closest. For v3.9.2-slim,
 // they're 3, 3.9 and 3.9.2.
@@ -45,8 +55,12 @@ pub fn lines_of(version: Str) -> List<Str> {
 // The same rules, for claims.
 
 pub spec fn is_valid_line_pattern(text: [u8]) -> Bool {
-  text.strip_suffix(".*") is some(line) and is_line(line)
+  line_in_pattern_spec(text) is some(line) and is_line(line)
 }
+
+pub spec fn pattern_of_spec(line: [u8]) -> [u8] { line + ".*" }
+
+pub spec fn line_in_pattern_spec(text: [u8]) -> [u8]? { text.strip_suffix(".*") }
 
 // One or more numbers that are joined by single dots.
 spec fn is_line(text: [u8]) -> Bool {

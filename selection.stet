@@ -3,7 +3,7 @@
 part proofs/selection
 
 import time
-import ./dates { EndOfLife, Table, is_true_of_line }
+import ./dates { EndOfLife, Table, is_true_of_release_line }
 import ./version { in_version_order, is_pre_release, name_in }
 import ./version_order { has_pre_release_word, is_ascending, is_no_newer, is_older, name_of }
 
@@ -388,10 +388,14 @@ spec fn is_skippable(axis: Str, version: Str, table: Table, run_date: time.Date)
 // Nobody is told that a release line has ended unless the version is on it and the table says so.
 spec fn names_true_lines(axis: Axis, table: Table) -> Bool {
   (every dropped in axis.dropped {
-    is_true_of_line(table, axis.name, dropped.version, dropped.release_line, dropped.end_of_life)
+    is_true_of_release_line(
+      table, axis.name, dropped.version, dropped.release_line, dropped.end_of_life,
+    )
   })
     and if axis.warning is some(warning) {
-      is_true_of_line(table, axis.name, warning.version, warning.release_line, warning.end_of_life)
+      is_true_of_release_line(
+        table, axis.name, warning.version, warning.release_line, warning.end_of_life,
+      )
     } else {
       true
     }
