@@ -18,6 +18,7 @@ import grants
 import system
 import time
 import ./dates { Table }
+import ./dates_csv
 import ./layout { is_axis_name, is_valid_axis_name, list_path, table_path }
 import ./problems
 import ./selection
@@ -113,7 +114,7 @@ fn read_table(folder: grants.Readable) -> Table {
   claim if succeeds { matches_table_file(result) and every_file_was_good() }
   claim if fails problem { is_table_fault(problem) }
 
-  dates.parse(read_text(folder, table_path))
+  dates_csv.parse(read_text(folder, table_path))
 }
 
 fn read_axis(
@@ -187,7 +188,7 @@ spec fn first_mentions(names: [Text]) -> [Text] {
 // end-of-life.csv has been read, and the table has just the dates in it.
 spec fn matches_table_file(table: Table) -> Bool {
   any read_text(_, path) returned text {
-    path == "end-of-life.csv" and dates.has_dates_of(table, text)
+    path == "end-of-life.csv" and dates_csv.has_dates_of(table, text)
   }
 }
 
@@ -217,7 +218,7 @@ spec fn every_file_was_good() -> Bool {
     and read_text never failed
     and every read_text(_, path) returned text {
       if path == "end-of-life.csv" {
-        dates.is_well_formed(text)
+        dates_csv.is_well_formed(text)
       } else {
         version_list.is_well_formed(text)
       }
@@ -230,7 +231,7 @@ spec fn is_table_fault(problem: Problem) -> Bool {
 
 spec fn is_malformed_table(problem: Problem) -> Bool {
   any read_text(_, path) returned text {
-    path == problem.path and problem.line is not none and not dates.is_well_formed(text)
+    path == problem.path and problem.line is not none and not dates_csv.is_well_formed(text)
   }
 }
 
