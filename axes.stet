@@ -21,12 +21,13 @@ import ./dates { Table }
 import ./dates_csv
 import ./layout { is_axis_name, is_valid_axis_name, list_path, table_path }
 import ./problems
-import ./selection
+import ./results
+import ./selection { Criteria }
 import ./version_list { has_no_repeats }
 
-pub type Axis = selection.Axis
-pub type Dropped = selection.Dropped
-pub type Warning = selection.Warning
+pub type Axis = results.Axis
+pub type Dropped = results.Dropped
+pub type Warning = results.Warning
 pub type Problem = problems.Problem
 pub type Reason = problems.Reason
 
@@ -72,9 +73,9 @@ pub fn build(
   // Each axis follows the rules, for the versions in its own file and the dates in end-of-life.csv.
   claim if succeeds {
     any read_table returned table_read {
-      matches_table_file(table_read) and every axis in result {
-        matches_file(axis, required.has(axis.name), table_read, run_date, skip_pre_releases)
-      }
+      asked = Criteria { table: table_read, run_date, skip_pre_releases }
+      matches_table_file(table_read)
+        and every axis in result { matches_file(axis, required.has(axis.name), asked) }
     }
   }
 
@@ -92,11 +93,11 @@ pub fn build(
       or any name in required + optional { is_list_fault(problem, name, required.has(name)) }
   }
 
-  table = read_table(folder)
+  criteria = Criteria { table: read_table(folder), run_date, skip_pre_releases }
 
   var built = List<Axis>()
   for name in without_repeats(required + optional) {
-    built.push(read_axis(folder, name, required.has(name), table, run_date, skip_pre_releases))
+    built.push(read_axis(folder, name, required.has(name), criteria))
   }
 
   built
@@ -117,19 +118,12 @@ fn read_table(folder: grants.Readable) -> Table {
   dates_csv.parse(read_text(folder, table_path))
 }
 
-fn read_axis(
-  folder: grants.Readable,
-  name: Str,
-  is_required: Bool,
-  table: Table,
-  run_date: time.Date,
-  skip_pre_releases: Bool,
-) -> Axis {
+fn read_axis(folder: grants.Readable, name: Str, is_required: Bool, criteria: Criteria) -> Axis {
   claim if succeeds {
-    result.name == name and matches_file(result, is_required, table, run_date, skip_pre_releases)
+    result.name == name and matches_file(result, is_required, criteria)
   }
 
-  claim if succeeds and not skip_pre_releases {
+  claim if succeeds and not criteria.skip_pre_releases {
     result.skipped.is_empty() and result.kept_pre_release is none
   }
 
@@ -144,7 +138,7 @@ fn read_axis(
 
   listed = version_list.parse(path, read_text(folder, path))
   if is_required and listed.is_empty() { fail Problem { path, line: 1, reason: :no_versions } }
-  selection.select(name, listed, is_required, table, run_date, skip_pre_releases)
+  selection.select(name, listed, is_required, criteria)
 }
 
 fn read_text(folder: grants.Readable, path: Str) -> Text {
@@ -193,23 +187,10 @@ spec fn matches_table_file(table: Table) -> Bool {
 }
 
 // The axis's own file has been read, and the axis follows the rules for the versions in it.
-spec fn matches_file(
-  axis: Axis,
-  is_required: Bool,
-  table: Table,
-  run_date: time.Date,
-  skip_pre_releases: Bool,
-) -> Bool {
+spec fn matches_file(axis: Axis, is_required: Bool, criteria: Criteria) -> Bool {
   any read_text(_, path) returned text {
     path == "{axis.name}.txt"
-      and selection.follows_rules(
-        axis,
-        version_list.versions_in(text),
-        is_required,
-        table,
-        run_date,
-        skip_pre_releases,
-      )
+      and selection.follows_rules(axis, version_list.versions_in(text), is_required, criteria)
   }
 }
 
