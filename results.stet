@@ -24,3 +24,9 @@ pub data Dropped { axis: Text, version: Text, end_of_life: time.Date, release_li
 
 // A version that's past its end of life, and was kept because a required axis had no other.
 pub data Warning { axis: Text, version: Text, end_of_life: time.Date, release_line: Text? = none }
+
+// This isn't a method, since callers would then see it.
+pub fn warning_for(take dropped: Dropped) -> Warning {
+  Dropped { axis, version, end_of_life, release_line } = take dropped
+  Warning { axis, version, end_of_life, release_line }
+}

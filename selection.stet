@@ -4,7 +4,7 @@ part specs/selection, proofs/selection
 
 import time
 import ./dates { Table, is_true_of_release_line }
-import ./results { Axis, Dropped, Warning }
+import ./results { Axis, Dropped, Warning, warning_for }
 import ./version { in_version_order, is_pre_release, name_in }
 import ./version_order { has_pre_release_word, is_ascending, is_no_newer, is_older, name_of }
 
@@ -101,13 +101,7 @@ fn keep_last_resort(edit axis: Axis, table: Table) {
     spec ended = axis.dropped
     newest = axis.dropped.remove(at)
     axis.versions.push(newest.version)
-    axis.warning = Warning {
-      axis: axis.name,
-      version: newest.version,
-      end_of_life: newest.end_of_life,
-      release_line: newest.release_line,
-    }
-
+    axis.warning = warning_for(newest)
     proof taking_newest(ended, at, axis)
   } else if axis.skipped.pop() is some(newest) {
     axis.versions.push(newest)

@@ -55,13 +55,24 @@ spec fn explains_drops(axis: Axis, listed: [Text], criteria: Criteria) -> Bool {
       or any dropped in axis.dropped { dropped.version == version }
   })
     and every dropped in axis.dropped {
-      dropped.axis == axis.name
-        and listed.has(dropped.version)
-        and criteria.table.end_of_life(axis.name, dropped.version) is some(end)
-        and end.date == dropped.end_of_life
-        and end.release_line == dropped.release_line
-        and has_ended(axis.name, dropped.version, criteria)
+      listed.has(dropped.version) and ended_as_told(axis.name, dropped, criteria)
     }
+}
+
+// The version is this axis's and has ended, on the date and by the release line that the table
+// gives it.
+spec fn ended_as_told(axis_name: Str, told: Dropped, criteria: Criteria) -> Bool {
+  told.axis == axis_name
+    and criteria.table.end_of_life(axis_name, told.version) is some(end)
+    and end.date == told.end_of_life
+    and end.release_line == told.release_line
+    and has_ended(axis_name, told.version, criteria)
+}
+
+// A warning tells the same things about its version as a drop does.
+spec fn as_dropped(warning: Warning) -> Dropped {
+  Warning { axis, version, end_of_life, release_line } = warning
+  Dropped { axis, version, end_of_life, release_line }
 }
 
 // Without a warning, no version that has ended is kept. With one, all of the axis's versions have
@@ -70,11 +81,7 @@ spec fn limits_ended(axis: Axis, listed: [Text], criteria: Criteria) -> Bool {
   match axis.warning {
     none => every version in axis.versions { not has_ended(axis.name, version, criteria) }
     some(warning) => axis.versions == [warning.version]
-      and warning.axis == axis.name
-      and criteria.table.end_of_life(axis.name, warning.version) is some(end)
-      and end.date == warning.end_of_life
-      and end.release_line == warning.release_line
-      and has_ended(axis.name, warning.version, criteria)
+      and ended_as_told(axis.name, as_dropped(warning), criteria)
       and is_newest_ended(warning, axis.dropped)
       and every version in listed {
         has_ended(axis.name, version, criteria) or axis.skipped.has(version)
@@ -135,18 +142,12 @@ spec fn has_last_resort(axis: Axis) -> Bool {
 
 // Nobody is told that a release line has ended unless the version is on it and the table says so.
 spec fn names_true_lines(axis: Axis, table: Table) -> Bool {
-  (every dropped in axis.dropped {
-    is_true_of_release_line(
-      table, axis.name, dropped.version, dropped.release_line, dropped.end_of_life,
-    )
-  })
-    and if axis.warning is some(warning) {
-      is_true_of_release_line(
-        table, axis.name, warning.version, warning.release_line, warning.end_of_life,
-      )
-    } else {
-      true
-    }
+  (every dropped in axis.dropped { names_true_line(axis.name, dropped, table) })
+    and if axis.warning is some(warning) { names_true_line(axis.name, as_dropped(warning), table) }
+}
+
+spec fn names_true_line(axis_name: Str, told: Dropped, table: Table) -> Bool {
+  is_true_of_release_line(table, axis_name, told.version, told.release_line, told.end_of_life)
 }
 
 spec fn is_in_order(axis: Axis) -> Bool {
