@@ -19,7 +19,7 @@ import system
 import time
 import ./dates { Table }
 import ./dates_csv
-import ./layout { is_axis_name, is_valid_axis_name, list_path, table_path }
+import ./layout { is_axis_name, is_axis_name_spec, list_path, table_path }
 import ./problems
 import ./results
 import ./selection { Criteria }
@@ -68,7 +68,9 @@ pub fn build(
 
   // Each name gives just one axis, in the place where it's first given.
   claim if succeeds { has_no_repeats(names_of(result)) }
-  claim if succeeds { names_of(result) == first_mentions(required + optional) }
+  claim if succeeds {
+    names_of(result) == without_repeats_spec(required + optional)
+  }
 
   // Each axis follows the rules, for the versions in its own file and the dates in end-of-life.csv.
   claim if succeeds {
@@ -104,7 +106,7 @@ pub fn build(
 }
 
 fn without_repeats(names: [Text]) -> List<Text> {
-  claim result == first_mentions(names)
+  claim result == without_repeats_spec(names)
 
   var kept = List<Text>()
   for name in names { kept.push_unique(name) }
@@ -170,12 +172,12 @@ fn first_line_not_utf8(contents: [u8]) -> Int {
 spec fn names_of(matrix: [Axis]) -> [Text] { matrix.map(axis => axis.name) }
 
 // The names in their order, without any that was given earlier.
-spec fn first_mentions(names: [Text]) -> [Text] {
+spec fn without_repeats_spec(names: [Text]) -> [Text] {
   claim has_no_repeats(result)
   claim (every name in names { result.has(name) }) and every name in result { names.has(name) }
 
   last = names.last() else return []
-  earlier = first_mentions(names[..names.size - 1])
+  earlier = without_repeats_spec(names[..names.size - 1])
   if earlier.has(last) { earlier } else { earlier + [last] }
 }
 
@@ -219,7 +221,7 @@ spec fn is_malformed_table(problem: Problem) -> Bool {
 spec fn is_list_fault(problem: Problem, name: Str, is_required: Bool) -> Bool {
   problem.path == "{name}.txt"
     and if problem.reason is :invalid_axis_name(found) {
-      found == name and problem.line is none and not is_valid_axis_name(name)
+      found == name and problem.line is none and not is_axis_name_spec(name)
     } else {
       is_read_fault(problem) or is_malformed_list(problem, is_required)
     }

@@ -6,10 +6,10 @@ import csv
 import system
 import time
 import ./dates { DateCell, Entry, Table }
-import ./layout { is_axis_name, is_valid_axis_name, table_path }
+import ./layout { is_axis_name, is_axis_name_spec, table_path }
 import ./problems { Problem, Reason }
-import ./release_line { is_line_pattern, is_valid_line_pattern }
-import ./version { is_valid_version, is_version }
+import ./release_line { is_line_pattern, is_line_pattern_spec }
+import ./version { is_version_spec, is_version }
 
 const columns: List<Text> = ["axis", "version", "end_of_life"]
 
@@ -26,9 +26,9 @@ pub fn parse(text: Str) -> Table fails Problem {
       date_in_rows(
         header,
         rows_in(text),
-        cell_in(header, row, "axis"),
-        cell_in(header, row, "version"),
-      ) == parse_date_cell_spec(cell_in(header, row, "end_of_life"))
+        cell_spec(header, row, "axis"),
+        cell_spec(header, row, "version"),
+      ) == parse_date_cell_spec(cell_spec(header, row, "end_of_life"))
     }
   } by {
     every_row_counts(header_in(text), rows_in(text), rows_in(text).size)
@@ -142,7 +142,7 @@ fn check_header(line_number: Int, header: [Text]) {
 
 fn cell(header: [Text], row: [Text], column: Str) -> Str {
   require row.size == header.size
-  claim result == cell_in(header, trimmed(row), column)
+  claim result == cell_spec(header, trimmed(row), column)
 
   at = header.find_where(name => name == column)
     else panic("the header was checked for each column")

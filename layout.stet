@@ -9,7 +9,7 @@ pub fn list_path(axis: Str) -> Text { "{axis}.txt" }
 // An axis's name becomes part of its file's name, so one with a slash would pick another folder. A
 // row with something unseen in its axis would look right, and yet not match its list.
 pub fn is_axis_name(name: Str) -> Bool {
-  claim result == is_valid_axis_name(name)
+  claim result == is_axis_name_spec(name)
 
   not name.is_empty()
     and name[0] != ' '
@@ -24,7 +24,7 @@ pub fn is_hidden(char: Char) -> Bool {
 }
 
 // The same rule, for claims.
-pub spec fn is_valid_axis_name(name: [u8]) -> Bool {
+pub spec fn is_axis_name_spec(name: [u8]) -> Bool {
   name.size > 0
     and (every at, byte in name {
       (byte > ' ' or (byte == ' ' and 0 < at < name.size - 1))

@@ -5,7 +5,7 @@ const digits = ascii_set("0123456789")
 
 // Whether the text is a release line as a row writes it.
 pub fn is_line_pattern(text: Str) -> Bool {
-  claim result == is_valid_line_pattern(text)
+  claim result == is_line_pattern_spec(text)
 
   line = line_in_pattern(text) else return false
   lines_of(line).last() == line
@@ -54,7 +54,7 @@ pub fn lines_of(version: Str) -> List<Str> {
 
 // The same rules, for claims.
 
-pub spec fn is_valid_line_pattern(text: [u8]) -> Bool {
+pub spec fn is_line_pattern_spec(text: [u8]) -> Bool {
   line_in_pattern_spec(text) is some(line) and is_line(line)
 }
 

@@ -5,8 +5,10 @@ part specs/selection, proofs/selection
 import time
 import ./dates { Table, is_true_of_release_line }
 import ./results { Axis, Dropped, Warning, warning_for }
-import ./version { in_version_order, is_pre_release, name_in }
-import ./version_order { has_pre_release_word, is_ascending, is_no_newer, is_older, name_of }
+import ./version { in_version_order, is_pre_release, version_name }
+import ./version_order {
+  is_pre_release_spec, is_ascending, is_no_newer, is_older, version_name_spec,
+}
 
 // What one call judges the versions of all its axes by.
 pub data Criteria { table: Table, run_date: time.Date, skip_pre_releases: Bool }
@@ -20,7 +22,8 @@ pub fn select(axis_name: Str, listed: [Text], is_required: Bool, criteria: Crite
   claim if result.warning is some(kept) {
     every dropped in result.dropped {
       dropped.end_of_life <= kept.end_of_life or any newer in listed {
-        name_of(newer) == name_of(dropped.version) and is_older(dropped.version, newer)
+        version_name_spec(newer) == version_name_spec(dropped.version)
+          and is_older(dropped.version, newer)
       }
     }
   }
@@ -103,10 +106,10 @@ fn keep_last_resort(edit axis: Axis, table: Table) {
     axis.versions.push(newest.version)
     axis.warning = warning_for(newest)
     proof taking_newest(ended, at, axis)
-  } else if axis.skipped.pop() is some(newest) {
-    axis.versions.push(newest)
-    if table.end_of_life(axis.name, newest) is none { axis.undated.push(newest) }
-    axis.kept_pre_release = newest
+  } else if axis.skipped.pop() is some(last) {
+    axis.versions.push(last)
+    if table.end_of_life(axis.name, last) is none { axis.undated.push(last) }
+    axis.kept_pre_release = last
   }
 }
 
@@ -121,7 +124,8 @@ fn place_of_newest(ended: [Dropped]) -> Int? {
   var newest: Int? = none, names = Set<List<u8>>()
   for at, dropped in reverse ended {
     invariant every name: List<u8> {
-      names.has(name) == any later in at..ended.size { name_of(ended[later].version) == name }
+      names.has(name)
+        == any later in at..ended.size { version_name_spec(ended[later].version) == name }
     }
 
     invariant match newest {
@@ -129,7 +133,7 @@ fn place_of_newest(ended: [Dropped]) -> Int? {
       some(place) => is_newest_from(ended, at, place)
     }
 
-    is_new_name = names.add(name_in(dropped.version))
+    is_new_name = names.add(version_name(dropped.version))
     if not is_new_name { continue }
 
     // On a tie, the one that's later in the order stays.

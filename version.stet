@@ -3,8 +3,8 @@
 part proofs/version
 
 import ./version_order {
-  Piece, are_earlier, has_pre_release_word, is_ascending, is_earlier, is_name, is_no_newer,
-  is_older, is_stage_at, name_of, pieces_before, pieces_of, runs_of, without_last_zeros, word_piece,
+  Piece, are_earlier, is_pre_release_spec, is_ascending, is_earlier, is_name, is_no_newer, is_older,
+  is_stage_at, version_name_spec, pieces_before, pieces_of, runs_of, without_last_zeros, word_piece,
 }
 
 // The words for each stage before a release, from the earliest stage to the latest.
@@ -37,7 +37,7 @@ const zero = Part { rank: Int(Rank.number) }
 // Anything else on a line, such as a range, a quote or a second version, would end up in the matrix
 // as a version that doesn't exist.
 pub fn is_version(text: Str) -> Bool {
-  claim result == is_valid_version(text)
+  claim result == is_version_spec(text)
 
   not text.is_empty()
     and is_alphanumeric(text[0])
@@ -48,7 +48,7 @@ pub fn is_version(text: Str) -> Bool {
 fn is_alphanumeric(byte: u8) -> Bool { byte.is_digit() or byte.is_letter() }
 
 // The same rule, for claims.
-pub spec fn is_valid_version(text: [u8]) -> Bool {
+pub spec fn is_version_spec(text: [u8]) -> Bool {
   text.size > 0 and every at, byte in text {
     byte is '0'..='9' | 'a'..='z' | 'A'..='Z'
       or (0 < at < text.size - 1 and byte is '.' | '-' | '_' | '+')
@@ -57,7 +57,7 @@ pub spec fn is_valid_version(text: [u8]) -> Bool {
 
 // A guess from the spelling. Unlike in the order, a stage's word counts at the start too.
 pub fn is_pre_release(version: Str) -> Bool {
-  claim result == has_pre_release_word(version)
+  claim result == is_pre_release_spec(version)
 
   // A release that's written with numbers alone is never taken for one.
   claim if result { version.bytes.any(byte => byte.is_letter()) }
@@ -80,8 +80,8 @@ pub fn is_pre_release(version: Str) -> Bool {
 }
 
 // Returns the first word in lowercase, such as pypy for PyPy3.10, or nothing if it's numbered.
-pub fn name_in(version: Str) -> List<u8> {
-  claim result == name_of(version)
+pub fn version_name(version: Str) -> List<u8> {
+  claim result == version_name_spec(version)
 
   lowercase = version.lower_ascii()
   bare = without_leading_v(lowercase)

@@ -41,7 +41,7 @@ test is_pre_release {
   "21-+5-rc1"        => false
 }
 
-fn name_text(version: Str) -> Text { name_in(version).utf8_lossy() }
+fn name_text(version: Str) -> Text { version_name(version).utf8_lossy() }
 
 test name_text {
   "3.15.0a1"     => ""

@@ -2,13 +2,13 @@
 // a line, or right after a space or a tab.
 
 import ./problems { Problem }
-import ./version { is_valid_version, is_version }
+import ./version { is_version_spec, is_version }
 
 // Returns the versions in the order that the file has them.
 pub fn parse(path: Str, text: Str) -> List<Text> fails Problem {
   claim if succeeds { result == versions_in(text) }
   claim if succeeds { has_no_repeats(result) }
-  claim if succeeds { result.all(version => is_valid_version(version)) }
+  claim if succeeds { result.all(version => is_version_spec(version)) }
 
   // No version is a piece of something longer, whatever counts as a comment.
   claim if succeeds {
@@ -24,11 +24,12 @@ pub fn parse(path: Str, text: Str) -> List<Text> fails Problem {
   var versions = List<Text>(), first_lines = Map<Str, Int>()
   for at, line in text.lines() {
     invariant every seen, line_number in first_lines {
-      1 <= line_number <= at and entry_of(text.lines()[line_number - 1]) == seen
+      1 <= line_number <= at and line_entry_spec(text.lines()[line_number - 1]) == seen
     }
 
     invariant every earlier in 0..at {
-      entry_of(text.lines()[earlier]).is_empty() or first_lines.has(entry_of(text.lines()[earlier]))
+      line_entry_spec(text.lines()[earlier]).is_empty()
+        or first_lines.has(line_entry_spec(text.lines()[earlier]))
     }
 
     invariant is_good_up_to(text.lines(), at)
@@ -38,7 +39,7 @@ pub fn parse(path: Str, text: Str) -> List<Text> fails Problem {
       fail Problem { path, line: at + 1, reason: :lone_carriage_return }
     }
 
-    entry = entry_on(line)
+    entry = line_entry(line)
     if entry.is_empty() { continue }
     if not is_version(entry) {
       fail Problem { path, line: at + 1, reason: :invalid_version(entry) }
@@ -57,8 +58,8 @@ pub fn parse(path: Str, text: Str) -> List<Text> fails Problem {
 }
 
 // A # that begins no comment stays in the entry, so that 1.3.1#2 can't pass for 1.3.1.
-fn entry_on(line: Str) -> Str {
-  claim result == entry_of(line)
+fn line_entry(line: Str) -> Str {
+  claim result == line_entry_spec(line)
 
   for at, byte in line.bytes {
     invariant every earlier in 0..at { not begins_comment(line, earlier) }
@@ -70,7 +71,7 @@ fn entry_on(line: Str) -> Str {
 }
 
 // The format, for claims.
-spec fn entry_of(line: Str) -> Str {
+spec fn line_entry_spec(line: Str) -> Str {
   start = range_list(0, line.size).find_where(at => begins_comment(line, at)) else line.size
   line[..start].trim()
 }
@@ -94,7 +95,7 @@ pub spec fn versions_in(text: Str) -> [Str] {
 
   claim every version in result { version.size <= text.size }
 
-  text.lines().map(line => entry_of(line)).filter(entry => not entry.is_empty())
+  text.lines().map(line => line_entry_spec(line)).filter(entry => not entry.is_empty())
 }
 
 pub spec fn has_no_repeats(items: [Text]) -> Bool {
@@ -118,10 +119,10 @@ pub spec fn is_first_fault(problem: Problem, text: Str) -> Bool {
   at = line - 1
   is_bad_line(lines, at) and is_good_up_to(lines, at) and match problem.reason {
     :lone_carriage_return => lines[at].trim().has('\r')
-    :invalid_version(entry) => entry == entry_of(lines[at]) and not is_valid_version(entry)
-    :repeated_version(entry, first_line) => entry == entry_of(lines[at])
+    :invalid_version(entry) => entry == line_entry_spec(lines[at]) and not is_version_spec(entry)
+    :repeated_version(entry, first_line) => entry == line_entry_spec(lines[at])
       and 1 <= first_line <= at
-      and entry == entry_of(lines[first_line - 1])
+      and entry == line_entry_spec(lines[first_line - 1])
     else => false
   }
 }
@@ -134,7 +135,7 @@ spec fn is_bad_line(lines: [Str], at: Int) -> Bool {
   if not (0 <= at < lines.size) { return false }
   if lines[at].trim().has('\r') { return true }
 
-  entry = entry_of(lines[at])
-  is_repeat = any earlier in 0..at { entry_of(lines[earlier]) == entry }
-  not entry.is_empty() and (is_repeat or not is_valid_version(entry))
+  entry = line_entry_spec(lines[at])
+  is_repeat = any earlier in 0..at { line_entry_spec(lines[earlier]) == entry }
+  not entry.is_empty() and (is_repeat or not is_version_spec(entry))
 }

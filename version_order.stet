@@ -43,14 +43,14 @@ pub spec fn is_earlier(a: Piece, b: Piece) -> Bool {
 pub spec fn is_name(version: [u8]) -> Bool { not has_digit_at(bare(version), 0) }
 
 // A name is the first word, in lowercase. The numbered versions all have the empty one.
-pub spec fn name_of(version: [u8]) -> [u8] {
+pub spec fn version_name_spec(version: [u8]) -> [u8] {
   opaque
 
   if is_name(version) { runs_of(version).first() else [] } else { [] }
 }
 
 // Before any +, a whole run of letters is a stage's word, even if it's the first.
-pub spec fn has_pre_release_word(version: [u8]) -> Bool {
+pub spec fn is_pre_release_spec(version: [u8]) -> Bool {
   opaque
 
   runs = runs_of(version)

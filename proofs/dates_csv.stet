@@ -11,9 +11,9 @@ proof fn every_row_counts(header: Row, rows: [Row], end: Int) {
       date_in_rows(
         header,
         rows[..end],
-        cell_in(header, row, "axis"),
-        cell_in(header, row, "version"),
-      ) == parse_date_cell_spec(cell_in(header, row, "end_of_life"))
+        cell_spec(header, row, "axis"),
+        cell_spec(header, row, "version"),
+      ) == parse_date_cell_spec(cell_spec(header, row, "end_of_life"))
     }
   }
 

@@ -15,7 +15,9 @@ spec fn is_newest_from(ended: [Dropped], start: Int, place: Int) -> Bool {
     }
 }
 
-spec fn share_name(a: Dropped, b: Dropped) -> Bool { name_of(a.version) == name_of(b.version) }
+spec fn share_name(a: Dropped, b: Dropped) -> Bool {
+  version_name_spec(a.version) == version_name_spec(b.version)
+}
 
 // The versions are in order, and one that's there twice has the same date both times.
 spec fn are_in_order(ended: [Dropped]) -> Bool {

@@ -24,7 +24,7 @@ spec fn rows_in(text: Str) -> [Row] {
   if all.is_empty() { [] } else { all[1..] }
 }
 
-spec fn cell_in(header: Row, row: Row, column: Str) -> [u8] {
+spec fn cell_spec(header: Row, row: Row, column: Str) -> [u8] {
   at = header.find_where(name => name == column) else return []
   row.get(at) else []
 }
@@ -37,8 +37,8 @@ spec fn parse_date_cell_spec(cell: [u8]) -> DateCell? {
 // The date in the last of the rows that has just this axis and version.
 spec fn date_in_rows(header: Row, rows: [Row], axis: [u8], version: [u8]) -> DateCell? {
   row = rows.last() else return none
-  if cell_in(header, row, "axis") == axis and cell_in(header, row, "version") == version {
-    parse_date_cell_spec(cell_in(header, row, "end_of_life"))
+  if cell_spec(header, row, "axis") == axis and cell_spec(header, row, "version") == version {
+    parse_date_cell_spec(cell_spec(header, row, "end_of_life"))
   } else {
     date_in_rows(header, rows[..rows.size - 1], axis, version)
   }
@@ -91,17 +91,17 @@ spec fn has_distinct_names(header: Row) -> Bool {
 
 spec fn is_good_row(header: Row, rows: [Row], at: Int) -> Bool {
   row = rows.get(at) else return false
-  axis = cell_in(header, row, "axis")
-  version = cell_in(header, row, "version")
-  date = parse_date_cell_spec(cell_in(header, row, "end_of_life"))
+  axis = cell_spec(header, row, "axis")
+  version = cell_spec(header, row, "version")
+  date = parse_date_cell_spec(cell_spec(header, row, "end_of_life"))
   row.size == header.size
     and is_good_entry(axis, version, date, date_in_rows(header, rows[..at], axis, version))
 }
 
 // `earlier` is the date that the rows above this one give to its axis and version.
 spec fn is_good_entry(axis: [u8], version: [u8], date: DateCell?, earlier: DateCell?) -> Bool {
-  is_valid_axis_name(axis)
-    and (is_valid_version(version) or is_valid_line_pattern(version))
+  is_axis_name_spec(axis)
+    and (is_version_spec(version) or is_line_pattern_spec(version))
     and date is not none
     and (earlier is none or earlier == date)
 }

@@ -93,7 +93,7 @@ spec fn limits_ended(axis: Axis, listed: [Text], criteria: Criteria) -> Bool {
 // the last numbered one. Of all such, it ended latest, and on a tie it's the last in the order.
 spec fn is_newest_ended(kept: Warning, others: [Dropped]) -> Bool {
   every other in others {
-    if name_of(other.version) == name_of(kept.version) {
+    if version_name_spec(other.version) == version_name_spec(kept.version) {
       is_no_newer(other.version, kept.version)
     } else if is_last_with_name(other.version, others) {
       other.end_of_life < kept.end_of_life
@@ -104,7 +104,8 @@ spec fn is_newest_ended(kept: Warning, others: [Dropped]) -> Bool {
 
 spec fn is_last_with_name(version: Str, ended: [Dropped]) -> Bool {
   every other in ended {
-    name_of(other.version) != name_of(version) or not is_older(version, other.version)
+    version_name_spec(other.version) != version_name_spec(version)
+      or not is_older(version, other.version)
   }
 }
 
@@ -131,7 +132,7 @@ spec fn limits_pre_releases(axis: Axis, listed: [Text], criteria: Criteria) -> B
 // The caller asked to skip pre-releases, and this is one that hasn't ended.
 spec fn is_skippable(axis_name: Str, version: Str, criteria: Criteria) -> Bool {
   criteria.skip_pre_releases
-    and has_pre_release_word(version)
+    and is_pre_release_spec(version)
     and not has_ended(axis_name, version, criteria)
 }
 

@@ -79,7 +79,7 @@ echo "long,$(cat versions/long.txt).0.*,none" >> versions/end-of-life.csv
 timeout 60 ./matrix versions 2027-01-07 --optional long > out 2> log
 test "$(cat out)" = '{"long":[]}'
 
-# All of 200,000 versions are pre-releases, and the newest has its word after a million numbers.
+# All of 200,000 versions are pre-releases, and the last has its word after a million numbers.
 seq 199999 | sed 's/.*/1.0rc&/' > versions/candidates.txt
 echo "$(cat versions/long.txt)rc1" >> versions/candidates.txt
 timeout 60 ./matrix versions 2027-01-07 --skip-pre-releases candidates > out 2> log

@@ -71,9 +71,9 @@ fn modeled(statuses: [Status], call: Call) -> Outcome {
     outcome.warned.push(newest)
   }
 
-  if call.is_required and outcome.versions.is_empty() and outcome.skipped.pop() is some(newest) {
-    outcome.versions.push(newest)
-    outcome.kept_pre_release = newest
+  if call.is_required and outcome.versions.is_empty() and outcome.skipped.pop() is some(last) {
+    outcome.versions.push(last)
+    outcome.kept_pre_release = last
   }
 
   outcome.undated = without_date.filter(version => outcome.versions.has(version))
