@@ -3,8 +3,9 @@
 part proofs/version
 
 import ./version_order {
-  Piece, are_earlier, is_pre_release_spec, is_ascending, is_earlier, is_name, is_no_newer, is_older,
-  is_stage_at, version_name_spec, pieces_before, pieces_of, runs_of, without_last_zeros, word_piece,
+  Piece, are_earlier, bare_spec, is_pre_release_spec, is_ascending, is_earlier, is_name,
+  is_no_newer, is_older, is_stage_at, version_name_spec, pieces_before, pieces_of, runs_of,
+  without_last_zeros, word_piece,
 }
 
 // The words for each stage before a release, from the earliest stage to the latest.
@@ -62,9 +63,7 @@ pub fn is_pre_release(version: Str) -> Bool {
   // A release that's written with numbers alone is never taken for one.
   claim if result { version.bytes.any(byte => byte.is_letter()) }
 
-  lowercase = version.lower_ascii()
-  runs = split_into_runs(without_leading_v(lowercase))
-  prove without_leading_v(lowercase) == version_order.bare(version)
+  runs = split_into_runs(bare(version))
   prove runs == runs_of(version)
 
   for at, run in runs {
@@ -83,11 +82,8 @@ pub fn is_pre_release(version: Str) -> Bool {
 pub fn version_name(version: Str) -> List<u8> {
   claim result == version_name_spec(version)
 
-  lowercase = version.lower_ascii()
-  bare = without_leading_v(lowercase)
-
-  if starts_with_digit(bare) { return [] }
-  split_into_runs(bare).first() else []
+  if begins_with_number(version) { return [] }
+  split_into_runs(bare(version)).first() else []
 }
 
 pub fn in_version_order(versions: [Text]) -> List<Text> {
@@ -122,11 +118,7 @@ fn sorted_by_key(versions: [Text]) -> List<Text> {
 pub fn order_key(version: Str) -> OrderKey {
   claim is_key_of(result, version)
 
-  lowercase = version.lower_ascii()
-  bare = without_leading_v(lowercase)
-  runs = split_into_runs(bare)
-
-  prove bare == version_order.bare(version)
+  runs = split_into_runs(bare(version))
   prove runs == runs_of(version)
 
   var parts = List<Part>()
@@ -147,7 +139,7 @@ pub fn order_key(version: Str) -> OrderKey {
 
   drop_last_zeros(edit parts)
   parts.push(Part { rank: Int(Rank.end) })
-  OrderKey { is_name: not starts_with_digit(bare), parts, spelling: version }
+  OrderKey { is_name: not begins_with_number(version), parts, spelling: version }
 }
 
 // 3.14.0 and 3.14 are one release, so a suffix has to be at the same place in both of their keys.
@@ -161,8 +153,26 @@ fn drop_last_zeros(edit parts: List<Part>) {
   while parts.last() == zero { _ = parts.pop() }
 }
 
+// Returns the version in lowercase, and without a v before its first number.
+fn bare(version: Str) -> Text {
+  claim result == bare_spec(version)
+
+  without_leading_v(version).lower_ascii()
+}
+
+// Whether the version begins with a number, and not with a name.
+fn begins_with_number(version: Str) -> Bool {
+  claim result != is_name(version)
+
+  starts_with_digit(without_leading_v(version))
+}
+
 fn without_leading_v(version: Str) -> Str {
-  if version.strip_prefix("v") is some(rest) and starts_with_digit(rest) { rest } else { version }
+  if version.get(0) is some('v' | 'V') and starts_with_digit(version.bytes[1..]) {
+    version[1..]
+  } else {
+    version
+  }
 }
 
 fn split_into_runs(version: Str) -> List<[u8]> {

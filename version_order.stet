@@ -40,7 +40,7 @@ pub spec fn is_earlier(a: Piece, b: Piece) -> Bool {
   }
 }
 
-pub spec fn is_name(version: [u8]) -> Bool { not has_digit_at(bare(version), 0) }
+pub spec fn is_name(version: [u8]) -> Bool { not has_digit_at(bare_spec(version), 0) }
 
 // A name is the first word, in lowercase. The numbered versions all have the empty one.
 pub spec fn version_name_spec(version: [u8]) -> [u8] {
@@ -70,11 +70,11 @@ pub spec fn pieces_of(version: [u8]) -> [Piece] {
 
 // The runs of digits, of letters and of anything else.
 pub spec fn runs_of(version: [u8]) -> [List<u8>] {
-  bare(version).chunks_by(byte => (byte.is_digit(), byte.is_letter()))
+  bare_spec(version).chunks_by(byte => (byte.is_digit(), byte.is_letter()))
 }
 
 // The version in lowercase, and without a v before its first number.
-pub spec fn bare(version: [u8]) -> [u8] {
+pub spec fn bare_spec(version: [u8]) -> [u8] {
   lowercase = version.map(byte => byte.lower_ascii())
   if has_digit_at(lowercase, 1) and lowercase[0] == 'v' { lowercase[1..] } else { lowercase }
 }
