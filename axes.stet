@@ -23,7 +23,8 @@ import ./layout { is_axis_name, is_axis_name_spec, list_path, table_path }
 import ./problems
 import ./results
 import ./selection { Criteria }
-import ./version_list { has_no_repeats }
+import ./specs/lists { has_no_repeats }
+import ./version_list
 
 pub type Axis = results.Axis
 pub type Dropped = results.Dropped
@@ -67,7 +68,6 @@ pub fn build(
   }
 
   // Each name gives just one axis, in the place where it's first given.
-  claim if succeeds { has_no_repeats(names_of(result)) }
   claim if succeeds {
     names_of(result) == without_repeats_spec(required + optional)
   }

@@ -1,6 +1,7 @@
 // What the files in a folder of version lists are called.
 
 import unicode
+import ./characters { is_hidden }
 
 pub const table_path = "end-of-life.csv"
 
@@ -16,11 +17,6 @@ pub fn is_axis_name(name: Str) -> Bool {
     and name[name.size - 1] != ' '
     and name.bytes.all(byte => byte is not '/' | '\\' | 0..=31 | 127)
     and not name.char_list().any(is_hidden)
-}
-
-// Whether the character shows as nothing, or passes for a plain space.
-pub fn is_hidden(char: Char) -> Bool {
-  char != ' ' and (char.is_space() or unicode.is_default_ignorable(char))
 }
 
 // The same rule, for claims.

@@ -2,7 +2,7 @@
 
 import csv
 import system
-import ./layout { is_hidden }
+import ./characters { is_hidden }
 
 // The path is relative to the folder that the caller passed, and lines count from 1. There's no
 // line if the file couldn't be read at all.

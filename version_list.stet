@@ -2,6 +2,7 @@
 // a line, or right after a space or a tab.
 
 import ./problems { Problem }
+import ./specs/lists { has_no_repeats }
 import ./version { is_version_spec, is_version }
 
 // Returns the versions in the order that the file has them.
@@ -96,12 +97,6 @@ pub spec fn versions_in(text: Str) -> [Str] {
   claim every version in result { version.size <= text.size }
 
   text.lines().map(line => line_entry_spec(line)).filter(entry => not entry.is_empty())
-}
-
-pub spec fn has_no_repeats(items: [Text]) -> Bool {
-  every later in 0..items.size {
-    every earlier in 0..later { items[earlier] != items[later] }
-  }
 }
 
 pub spec fn is_well_formed(text: Str) -> Bool {
