@@ -9,7 +9,7 @@ import ./dates { DateCell, Entry, Table }
 import ./layout { is_axis_name, is_axis_name_spec, table_path }
 import ./problems { Problem, Reason }
 import ./release_line { is_line_pattern, is_line_pattern_spec }
-import ./version { is_version_spec, is_version }
+import ./version { is_version, is_version_spec }
 
 const columns: List<Text> = ["axis", "version", "end_of_life"]
 

@@ -1,5 +1,7 @@
 // What the files in a folder of version lists are called.
 
+part specs/layout
+
 import unicode
 import ./characters { is_hidden }
 
@@ -17,18 +19,4 @@ pub fn is_axis_name(name: Str) -> Bool {
     and name[name.size - 1] != ' '
     and name.bytes.all(byte => byte is not '/' | '\\' | 0..=31 | 127)
     and not name.char_list().any(is_hidden)
-}
-
-// The same rule, for claims.
-pub spec fn is_axis_name_spec(name: [u8]) -> Bool {
-  name.size > 0
-    and (every at, byte in name {
-      (byte > ' ' or (byte == ' ' and 0 < at < name.size - 1))
-        and byte != 0x7f
-        and byte != '/'
-        and byte != '\\'
-    })
-    and every code in utf8_chars(name) {
-      code == 0x20 or not (is_blank_char(code) or unicode.is_default_ignorable_spec(code))
-    }
 }

@@ -5,10 +5,10 @@ part specs/selection, proofs/selection
 import time
 import ./dates { Table, is_true_of_release_line }
 import ./results { Axis, Dropped, Warning, warning_for }
-import ./version { in_version_order, is_pre_release, version_name }
-import ./version_order {
-  is_pre_release_spec, is_ascending, is_no_newer, is_older, version_name_spec,
+import ./specs/version_order {
+  is_ascending, is_no_newer, is_older, is_pre_release_spec, version_name_spec,
 }
+import ./version { in_version_order, is_pre_release, version_name }
 
 // What one call judges the versions of all its axes by.
 pub data Criteria { table: Table, run_date: time.Date, skip_pre_releases: Bool }

@@ -1,10 +1,10 @@
 // What counts as a version, which are pre-releases, and which of two is the newer.
 
-part proofs/version
+part specs/version, proofs/version
 
-import ./version_order {
-  Piece, are_earlier, bare_spec, is_pre_release_spec, is_ascending, is_earlier, is_name,
-  is_no_newer, is_older, is_stage_at, version_name_spec, pieces_before, pieces_of, runs_of,
+import ./specs/version_order {
+  Piece, are_earlier, bare_spec, is_ascending, is_earlier, is_name, is_no_newer, is_older,
+  is_pre_release_spec, is_stage_at, pieces_before, pieces_of, runs_of, version_name_spec,
   without_last_zeros, word_piece,
 }
 
@@ -47,14 +47,6 @@ pub fn is_version(text: Str) -> Bool {
 }
 
 fn is_alphanumeric(byte: u8) -> Bool { byte.is_digit() or byte.is_letter() }
-
-// The same rule, for claims.
-pub spec fn is_version_spec(text: [u8]) -> Bool {
-  text.size > 0 and every at, byte in text {
-    byte is '0'..='9' | 'a'..='z' | 'A'..='Z'
-      or (0 < at < text.size - 1 and byte is '.' | '-' | '_' | '+')
-  }
-}
 
 // A guess from the spelling. Unlike in the order, a stage's word counts at the start too.
 pub fn is_pre_release(version: Str) -> Bool {

@@ -1,4 +1,4 @@
-// Why order keys compare as version_order.stet says that their versions do.
+// Why order keys compare as specs/version_order.stet says that their versions do.
 
 part of version
 

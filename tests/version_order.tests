@@ -1,5 +1,5 @@
 // Checks the order of versions against what they mean. The claims compare the order with
-// version_order.stet, so they can't show that the order itself is the right one.
+// specs/version_order.stet, so they can't show that the order itself is the right one.
 
 import axes
 import ./helpers { build_matrix, write_list }
