@@ -34,11 +34,13 @@ None.
 - A required axis whose list has no versions is malformed, at line 1. An optional axis's list may have none, but has to exist.
 - The table has to exist, even if it only has its header. All of its rows are checked, including those of other axes.
 - The table's blank lines and rows are skipped. Each other row has as many cells as the header, and any number of columns may have no name. The quotes around a cell come right beside its commas.
+- A date can't be blank, and `none` has to be in lowercase.
 - When two rows disagree, the later one is malformed. `none` agrees only with `none`. Rows for `3.9`, `3.9.*` and `3.*` never conflict.
 
 ### Problems
 - Only the first problem is reported. The table is read first, and then the lists. A file that isn't UTF-8 is reported as that, even if an earlier line is malformed.
 - A file that's missing or can't be read is reported with its path alone, and no line.
+- A reason quotes all of a malformed entry, and names the first character in it that can't be seen.
 - A cell's line break is reported before anything else that's wrong with its row, unless the row's first line is already invalid CSV. A CR outside quotes that no LF follows is reported as invalid CSV.
 - A row's other faults are looked for in this order: its number of cells, its axis, its version and its date.
 
